@@ -1,0 +1,105 @@
+// Works out a material's linear region from its amplitude sweep.
+
+// In parts per million.
+pub type Strain = Int where it >= 1, "must be 1 or more"
+
+// A storage modulus, in pascals. A rheometer can report zero or less once a sample has yielded.
+pub type Modulus = Decimal(6)
+
+pub type Percent = Decimal(4)
+pub type Tolerance = Percent where it >= 0, "can't be negative"
+
+// The modulus that was measured at each strain, in any order.
+pub type Sweep = Map<Strain, Modulus>
+
+// Both bounds are measured strains, and belong to the region.
+pub data Region { low: Strain, high: Strain }
+
+pub fn Region.contains(self, strain: Strain) -> Bool { @low <= strain <= @high }
+
+pub fn Region.bounds(self) -> Text { "{@low} to {@high} ppm" }
+
+// The modulus is from (100 - tolerance)% to (100 + tolerance)% of the first. A Percent's units are
+// millionths of the whole.
+spec fn stays_within(modulus: Modulus, first: Modulus, tolerance: Tolerance) -> Bool {
+  first.units * (1_000_000 - tolerance.units)
+    <= modulus.units * 1_000_000
+    <= first.units * (1_000_000 + tolerance.units)
+}
+
+fn is_flat(modulus: Modulus, first: Modulus, tolerance: Tolerance) -> Bool {
+  claim never panics
+  claim result == stays_within(modulus, first, tolerance)
+
+  change = (i128(modulus.units) - i128(first.units)) * 1_000_000
+  allowed = i128(first.units) * i128(tolerance.units)
+  change <= allowed and -change <= allowed
+}
+
+// Returns none if the sweep is empty or its first modulus isn't positive, since there is then no
+// plateau to take a percentage of.
+pub fn linear_region(sweep: Sweep, tolerance: Tolerance) -> Region? {
+  claim (result is none) == every strain, modulus in sweep {
+    if is_lowest(strain, sweep) { modulus <= 0 }
+  }
+
+  // The region runs from the lowest measured strain to a measured strain.
+  claim if result is some(region) {
+    sweep.has(region.low) and is_lowest(region.low, sweep) and sweep.has(region.high)
+  }
+
+  // It holds just the points that are reached without passing one whose modulus has strayed.
+  claim if result is some(region) {
+    every strain, _ in sweep {
+      (strain <= region.high) == is_flat_up_to(strain, sweep, sweep[region.low], tolerance)
+    }
+  }
+
+  low = try sweep.keys().min()
+  first = sweep[low]
+  prove is_lowest(low, sweep)
+  if first <= 0 { return none }
+
+  departure = first_departure(sweep, first, tolerance)
+  prove stays_within(first, first, tolerance)
+  var high = low
+  for strain, _ in sweep {
+    invariant sweep.has(high) and if departure is some(limit) { high < limit }
+    invariant every seen, _ in sweep {
+      _rest.has(seen) or seen <= high or (departure is some(limit) and seen >= limit)
+    }
+
+    if departure is some(limit) and strain >= limit { continue }
+    high = max(high, strain)
+  }
+
+  Region { low, high }
+}
+
+// Returns the lowest strain at which the modulus has strayed from the first.
+fn first_departure(sweep: Sweep, first: Modulus, tolerance: Tolerance) -> Strain? {
+  claim if result is some(found) {
+    sweep.has(found) and not stays_within(sweep[found], first, tolerance)
+  }
+
+  claim every strain, modulus in sweep {
+    stays_within(modulus, first, tolerance) or (result is some(found) and found <= strain)
+  }
+
+  var lowest: Strain? = none
+  for strain, modulus in sweep {
+    if not is_flat(modulus, first, tolerance) { lowest = min(strain, lowest else strain) }
+  }
+
+  lowest
+}
+
+spec fn is_lowest(strain: Int, sweep: Sweep) -> Bool {
+  every other, _ in sweep { strain <= other }
+}
+
+spec fn is_flat_up_to(limit: Int, sweep: Sweep, first: Modulus, tolerance: Tolerance) -> Bool {
+  every strain, modulus in sweep {
+    if strain <= limit { stays_within(modulus, first, tolerance) }
+  }
+}
