@@ -1,0 +1,69 @@
+// Reads the lab's amplitude sweeps, and finds each material's linear region.
+import csv
+import unicode
+import ./region { Modulus, Region, Strain, Sweep, Tolerance }
+
+// A name has to come back unchanged from a line of a step's settings, and be safe to print.
+pub type Material = Text
+  where is_name(it), "must be a name, with no control characters and no spaces around it"
+
+fn is_name(text: Str) -> Bool {
+  not text.is_empty()
+    and unicode.trim(text) == text
+    and not text.chars.any(c => c.is_unsafe_to_print())
+}
+
+pub type Regions = Map<Text, Region>
+
+// The modulus is read as text, since instruments write 1.2e3, which csv doesn't take for a Decimal.
+data Point { material: Material, strain_ppm: Strain, storage_modulus_pa: Text }
+Point is csv.Csv
+
+pub type Unusable =
+  | bad_modulus(line: Int)
+  | repeated(line: Int, material: Text, strain: Int)
+  | no_plateau(material: Text)
+
+pub Unusable is Shown {
+  fn text(self) -> Text {
+    match self {
+      :bad_modulus(line) =>
+        "line {line}: storage_modulus_pa must be a number below 9e12, with at most 6 decimal places"
+      :repeated(line, material, strain) =>
+        "line {line}: {material} already has a point at {strain} ppm"
+      :no_plateau(material) => "the modulus of {material} at its lowest strain must be above 0"
+    }
+  }
+}
+
+pub fn read_regions(text: Str, tolerance: Tolerance) -> Regions {
+  var regions = Regions()
+  for material, sweep in read_sweeps(text) {
+    regions[material] =
+      region.linear_region(sweep, tolerance) else fail Unusable.no_plateau(material)
+  }
+
+  regions
+}
+
+fn read_sweeps(text: Str) -> Map<Text, Sweep> {
+  var sweeps = Map<Text, Sweep>(), rows = csv.named_reader(text, ',')
+  while rows.next() {
+    point = rows.decode<Point>(csv.RecordOptions { trim_cells: true })
+    modulus = Modulus.read(point.storage_modulus_pa) else fail Unusable.bad_modulus(rows.line)
+    edit sweep = sweeps.get_or_insert(point.material, Sweep())
+    if sweep.has(point.strain_ppm) {
+      fail Unusable.repeated(rows.line, point.material, point.strain_ppm)
+    }
+
+    sweep[point.strain_ppm] = modulus
+  }
+
+  sweeps
+}
+
+// Returns a line for each material, in order of name.
+pub fn describe(regions: Regions) -> List<Text> {
+  if regions.is_empty() { return ["No material has been measured."] }
+  regions.keys().sorted().map(material => "{material}: {regions[material].bounds()}")
+}
