@@ -1,0 +1,93 @@
+// A protocol's steps. A step's number is its position, counting from 1, so none is stored here.
+import json { Json }
+import ./step { Step }
+
+pub data Protocol { steps: List<Step> = [] }
+
+// A step as it's listed and saved.
+pub data Numbered { number: Int, step: Step }
+pub Numbered is Json
+
+pub data NoSuchPosition { number: Int, last: Int }
+
+pub NoSuchPosition is Shown {
+  fn text(self) -> Text {
+    if @last == 0 {
+      "the protocol has no steps"
+    } else {
+      "{@number} isn't a step number from 1 to {@last}"
+    }
+  }
+}
+
+fn index_of(number: Int, last: Int) -> Int {
+  if not (1 <= number <= last) { fail NoSuchPosition { number, last } }
+  number - 1
+}
+
+// The entries are these steps, in order, numbered 1 to n without gaps.
+pub spec fn is_numbering(entries: [Numbered], steps: [Step]) -> Bool {
+  entries.size == steps.size
+    and every i in 0..steps.size { entries[i].number == i + 1 and entries[i].step == steps[i] }
+}
+
+pub fn Protocol.numbered(self) -> List<Numbered> {
+  claim is_numbering(result, @steps)
+
+  List.filled_by(@steps.size, i => Numbered { number: i + 1, step: @steps[i] })
+}
+
+pub fn Protocol.get(self, number: Int) -> Step { @steps[index_of(number, @steps.size)] }
+
+// Fails unless a new step can be given this number.
+pub fn Protocol.check_insertion(self, number: Int) { _ = index_of(number, @steps.size + 1) }
+
+// The new step gets this number, and the steps from there on move down.
+pub fn Protocol.insert(edit self, number: Int, take step: Step) {
+  spec before = old @steps
+  claim succeeds == (1 <= number <= before.size + 1)
+  claim @steps == if succeeds { with_step(before, number, old step) } else { before }
+
+  @steps.insert(index_of(number, @steps.size + 1), step)
+}
+
+pub fn Protocol.replace(edit self, number: Int, take step: Step) {
+  spec before = old @steps
+  claim succeeds == (1 <= number <= before.size)
+  claim @steps
+    == if succeeds { before[..number - 1] + [old step] + before[number..] } else { before }
+
+  index = index_of(number, @steps.size)
+  @steps[index] = step
+}
+
+pub fn Protocol.delete(edit self, number: Int) {
+  spec before = old @steps
+  claim succeeds == (1 <= number <= before.size)
+  claim @steps == if succeeds { without_step(before, number) } else { before }
+
+  @steps.remove(index_of(number, @steps.size))
+}
+
+// Afterwards, the step that was numbered `source` is numbered `target`.
+pub fn Protocol.move(edit self, source: Int, target: Int) {
+  spec before = old @steps
+  claim succeeds == (1 <= source <= before.size and 1 <= target <= before.size)
+  claim @steps
+    == if succeeds {
+      with_step(without_step(before, source), target, before[source - 1])
+    } else {
+      before
+    }
+
+  source_index = index_of(source, @steps.size)
+  target_index = index_of(target, @steps.size)
+  step = @steps.remove(source_index)
+  @steps.insert(target_index, step)
+}
+
+spec fn with_step(steps: [Step], number: Int, step: Step) -> [Step] {
+  steps[..number - 1] + [step] + steps[number - 1..]
+}
+
+spec fn without_step(steps: [Step], number: Int) -> [Step] { steps[..number - 1] + steps[number..] }
