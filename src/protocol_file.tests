@@ -1,0 +1,62 @@
+import io
+import system { FakeDisk }
+import ./samples
+
+with Fs, Disk, FileInfo, FileControl = FakeDisk.new()
+
+fn load() -> Protocol? { ProtocolFile.open("p.json").protocol() }
+
+fn save(protocol: Protocol) {
+  var file = ProtocolFile.open("p.json")
+  file.save(protocol, samples.regions(), overwrites: false)
+}
+
+const good = Protocol {
+  steps: [
+    samples.conditioning(60),
+    samples.amplitude("a \"new\" gel"),
+    samples.frequency("gel", 100),
+  ],
+}
+
+test "a saved protocol reads back" {
+  expect load() is none
+  save(good)
+  expect load() == good
+}
+
+test "a protocol with a sweep outside its region isn't saved" {
+  save(good)
+  bad = Protocol { steps: good.steps + [samples.frequency(each("wax", "new"), 51)] }
+  expect save(bad) fails RejectedStep { number: 4, .. }
+  expect load() == good
+}
+
+test "someone else's change is only replaced on request" {
+  var mine = ProtocolFile.open("p.json")
+  mine.save(Protocol {}, samples.regions(), overwrites: false)
+  mine.save(Protocol {}, samples.regions(), overwrites: false)
+  save(good)
+
+  expect mine.save(Protocol {}, samples.regions(), overwrites: false) fails io.Error {
+    reason: :changed,
+    ..,
+  }
+
+  expect load() == good
+  mine.save(Protocol {}, samples.regions(), overwrites: true)
+  expect load() == Protocol {}
+}
+
+test "a file that's damaged or misnumbered isn't taken for a protocol" {
+  save(good)
+  text = io.read_text("p.json")
+  io.save("p.json", text.replace(`"number": 2`, `"number": 3`))
+  expect load() fails Misnumbered { expected: 2, found: 3 }
+
+  io.save(
+    "p.json",
+    each("", "\{}", text.first_bytes(40), text.replace("60", "0"), text.replace("end_hz", "hz")),
+  )
+  expect load() fails json.Error { .. }
+}
