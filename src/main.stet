@@ -1,17 +1,26 @@
-// oscillate SWEEPS --tolerance PERCENT
+// Reads the command line and the files, and then runs one command for each line of input.
 import cli
 import io
 import system
+import ./command
 import ./materials { Regions }
+import ./protocol_file { ProtocolFile }
 import ./region { Tolerance }
+import ./session { Next, Session }
 
-// Prints each material's linear region.
+// Nothing is written except by a save, which has its own claims.
+claim never uses files except [files.read, ProtocolFile.save]
+
+// Edits a rheometer test protocol. Once it has started, type help for the commands.
 data Options {
+  protocol: cli.File,  // the protocol, which the first save creates
   sweeps: cli.File,  // measured amplitude sweeps, as CSV: material,strain_ppm,storage_modulus_pa
   tolerance: Tolerance,  // how far the modulus may stray from its first value in the linear region
 }
 
-Options is cli.Cli { sweeps as "SWEEPS", tolerance as "-t --tolerance PERCENT" }
+Options is cli.Cli {
+  protocol as "PROTOCOL", sweeps as "SWEEPS", tolerance as "-t --tolerance PERCENT"
+}
 
 type CannotStart { message: Text }
 
@@ -22,12 +31,48 @@ fn load_regions(file: cli.File, tolerance: Tolerance) -> Regions {
   }
 }
 
+fn start(options: Options) -> Session {
+  regions = load_regions(options.sweeps, options.tolerance)
+  file = ProtocolFile.open(options.protocol.path()) catch e {
+    fail CannotStart { message: e.unquoted() }
+  }
+
+  Session.start(file, regions) catch e {
+    fail CannotStart { message: "{options.protocol.text()}: {e}" }
+  }
+}
+
+fn run_line(edit session: Session, line: Str) -> Next {
+  session.run(command.parse(line) else return :carry_on)
+}
+
+// Returns the exit code.
+fn run_commands(edit session: Session) -> u8 {
+  var exit_code: u8 = 0
+
+  // This reads nothing ahead, since the editor shares the input.
+  while io.read_stdin_line(system.no_limit) is some(line) {
+    next = run_line(edit session, line.utf8_lossy()) catch e {
+      io.print_error("error: {e}")
+      exit_code = 1
+      continue
+    }
+
+    if next is :quit { return exit_code }
+  }
+
+  if session.has_unsaved_changes() {
+    return io.report(1, "oscillate: the input ended, and unsaved changes were discarded")
+  }
+
+  exit_code
+}
+
 fn main() -> u8 {
   options = cli.read<Options>("oscillate") catch e { return cli.report(e) }
-  regions = load_regions(options.sweeps, options.tolerance) catch e {
+  var session = start(options) catch e {
     return io.report(2, "oscillate: {system.unquoted_line(e.message)}")
   }
 
-  for line in materials.describe(regions) { Console.print(line) }
-  0
+  run_commands(edit session) catch e { io.report(1, "oscillate: {e}") }
 }

@@ -1,0 +1,87 @@
+// A protocol that's being edited, and what each command does to it.
+import io
+import ./command { Command }
+import ./materials { Regions }
+import ./protocol { Protocol }
+import ./protocol_file { ProtocolFile, RejectedStep, rejected_steps }
+
+// `saved` is the protocol as it was opened or last saved.
+pub type Session { protocol: Protocol, saved: Protocol, file: ProtocolFile, regions: Regions }
+
+pub type Next = carry_on | quit
+
+pub type Refusal = unsaved | rejected(RejectedStep) | changed | not_written(io.Error)
+
+pub Refusal is Shown {
+  fn text(self) -> Text {
+    match self {
+      :unsaved => "there are unsaved changes; type save, or quit! to discard them"
+      :rejected(step) => "not saved: {step}"
+      :changed => "not saved: the file has changed since it was read; type save! to replace it"
+      :not_written(reason) => "the save failed: {reason.unquoted()}"
+    }
+  }
+}
+
+pub fn Session.start(take file: ProtocolFile, take regions: Regions) -> Session {
+  found = file.protocol()
+  Console.print(if found is some(saved) { "Opened {count(saved)}." } else { "New protocol." })
+  protocol = found else Protocol {}
+  for step in rejected_steps(protocol, regions) { io.print_error("warning: {step}") }
+  Session { protocol, saved: protocol, file, regions }
+}
+
+fn count(protocol: Protocol) -> Text { protocol.steps.size.with_noun("step", "steps") }
+
+pub fn Session.has_unsaved_changes(self) -> Bool { @protocol != @saved }
+
+pub fn Session.run(edit self, typed: Command) -> Next {
+  // A command that's refused leaves the protocol as it was.
+  claim if fails { @protocol == old @protocol }
+
+  match typed {
+    :list => @list()
+    :regions => for line in materials.describe(@regions) { Console.print(line) }
+    :move(source, target) => {
+      @protocol.move(source, target)
+      Console.print("Step {source} is now step {target}.")
+    }
+    :delete(number) => {
+      summary = @protocol.get(number).summary()
+      @protocol.delete(number)
+      Console.print("Deleted step {number}: {summary}")
+    }
+    :save(overwrites) => @save(overwrites)
+    :quit(discards) => {
+      if @has_unsaved_changes() and not discards { fail Refusal.unsaved }
+      return :quit
+    }
+    :help => Console.print(command.help)
+  }
+
+  :carry_on
+}
+
+fn Session.list(self) {
+  if @protocol.steps.is_empty() { Console.print("The protocol has no steps.") }
+  for entry in @protocol.numbered() {
+    flag = if entry.step.rejection(@regions) is some(reason) { " [rejected: {reason}]" } else { "" }
+    Console.print("{entry.number}. {entry.step.summary()}{flag}")
+  }
+}
+
+fn Session.save(edit self, overwrites: Bool) {
+  @file.save(@protocol, @regions, overwrites) catch e {
+    fail match e {
+      RejectedStep(step) => Refusal.rejected(step)
+      io.Error(failure) => if failure.reason is :changed {
+        Refusal.changed
+      } else {
+        Refusal.not_written(failure)
+      }
+    }
+  }
+
+  @saved = @protocol
+  Console.print("Saved {count(@saved)}.")
+}
