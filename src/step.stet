@@ -29,15 +29,27 @@ pub type Step = conditioning(Conditioning) | amplitude(AmplitudeSweep) | frequen
 
 pub Step is Json { tag = :member("kind") }
 
+pub type Kind = conditioning | amplitude | frequency
+
+pub fn Step.kind(self) -> Kind {
+  match self {
+    :conditioning(_) => :conditioning
+    :amplitude(_) => :amplitude
+    :frequency(_) => :frequency
+  }
+}
+
 pub fn Step.summary(self) -> Text {
   match self {
-    :conditioning(hold) => "conditioning at {hold.temperature_c.text().without_trailing_zeros()} C for {hold.duration_s} s"
+    :conditioning(hold) => "conditioning at {degrees(hold.temperature_c)} C for {hold.duration_s} s"
     :amplitude(sweep) => "amplitude sweep of {sweep.material} at {hertz(sweep.frequency_hz)} Hz, "
       + "from {sweep.start_strain_ppm} to {sweep.end_strain_ppm} ppm"
     :frequency(sweep) => "frequency sweep of {sweep.material} at {sweep.strain_ppm} ppm, "
       + "from {hertz(sweep.start_hz)} to {hertz(sweep.end_hz)} Hz"
   }
 }
+
+pub fn degrees(temperature: Celsius) -> Text { temperature.text().without_trailing_zeros() }
 
 pub fn hertz(frequency: Frequency) -> Text { frequency.text().without_trailing_zeros() }
 
