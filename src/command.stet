@@ -1,8 +1,11 @@
 // The commands that the technician types.
+import ./step { Kind }
 
 pub type Command =
   | list
   | regions
+  | insert(number: Int?, kind: Kind)
+  | change(Int)
   | move(source: Int, target: Int)
   | delete(Int)
   | save(overwrites: Bool)
@@ -12,6 +15,8 @@ pub type Command =
 pub const help = """
   list             list the steps
   regions          list each material's linear region
+  insert [N] KIND  write a new step N, or a last one; KIND is conditioning, amplitude or frequency
+  edit N           open step N in your editor
   move N TO        move step N, so that it becomes step TO
   delete N         delete step N
   save             save the protocol; save! does so even if someone else has changed the file
@@ -31,6 +36,9 @@ pub fn parse(line: Str) -> Command? {
     [] => none
     ["list"] => :list
     ["regions"] => :regions
+    ["insert", kind] => :insert(none, step_kind(kind))
+    ["insert", number, kind] => :insert(step_number(number), step_kind(kind))
+    ["edit", number] => :change(step_number(number))
     ["move", source, target] => :move(step_number(source), step_number(target))
     ["delete", number] => :delete(step_number(number))
     ["save"] => :save(false)
@@ -42,6 +50,8 @@ pub fn parse(line: Str) -> Command? {
   }
 }
 
+fn step_kind(word: Str) -> Kind { Kind.from_name(word) else fail NotUnderstood {} }
+
 // A sign is refused, since +1 and -1 would look like relative positions.
 fn step_number(word: Str) -> Int {
   digits = word.parse_digits(10) else fail NotUnderstood {}
@@ -49,10 +59,20 @@ fn step_number(word: Str) -> Int {
 }
 
 expect parse("  move 3\t1 ") == :move(3, 1)
+expect parse("insert 2 frequency") == :insert(2, :frequency)
+expect parse("insert amplitude") == :insert(none, :amplitude)
 expect parse(" ") is none
 
 test "a line with a word too many, too few or wrong is no command" {
-  line =
-    each("delete", "delete 1 2", "delete x", "move 2 +1", "delete 9223372036854775808", "save as")
+  line = each(
+    "delete",
+    "delete 1 2",
+    "delete x",
+    "move 2 +1",
+    "delete 9223372036854775808",
+    "save as",
+    "insert 1",
+    "insert creep",
+  )
   expect parse(line) fails NotUnderstood {}
 }

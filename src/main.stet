@@ -2,14 +2,16 @@
 import cli
 import io
 import system
+import user
 import ./command
 import ./materials { Regions }
 import ./protocol_file { ProtocolFile }
 import ./region { Tolerance }
 import ./session { Next, Session }
+import ./technician
 
-// Nothing is written except by a save, which has its own claims.
-claim never uses files except [files.read, ProtocolFile.save]
+// Nothing is written except by a save, which has its own claims, and for the editor.
+claim never uses files except [files.read, ProtocolFile.save, user.any_editor]
 
 // Edits a rheometer test protocol. Once it has started, type help for the commands.
 data Options {
@@ -49,10 +51,8 @@ fn run_line(edit session: Session, line: Str) -> Next {
 // Returns the exit code.
 fn run_commands(edit session: Session) -> u8 {
   var exit_code: u8 = 0
-
-  // This reads nothing ahead, since the editor shares the input.
-  while io.read_stdin_line(system.no_limit) is some(line) {
-    next = run_line(edit session, line.utf8_lossy()) catch e {
+  while technician.read_line() is some(line) {
+    next = run_line(edit session, line) catch e {
       io.print_error("error: {e}")
       exit_code = 1
       continue

@@ -1,7 +1,8 @@
 // These tests run the real main on a simulated machine.
+import io
 import server/scenarios {
-  CommandResult, becomes_true, check_all_or_nothing, read_file, run_command, start_command,
-  write_file,
+  CommandResult, becomes_true, check_all_or_nothing, main_host, read_file, remove_file, run_command,
+  start_command, write_file,
 }
 
 // At 5%, gel's region is 100 to 10000 ppm and wax's is 10 to 50 ppm.
@@ -31,10 +32,30 @@ const amplitude = "amplitude sweep of gel at 1 Hz, from 100 to 100000 ppm"
 const frequency = "frequency sweep of gel at 5000 ppm, from 100 to 0.1 Hz"
 const usual = "p.json sweeps.csv -t 5"
 
+// Stands for the technician's editor, which the shell starts. It moves the text that it's given to
+// shown/N, and saves typed/N in its place, where N counts its runs. It fails if that has ":cq".
+fn fake_editor(_program: Str) -> u8 {
+  play_editor() catch e { panic("the fake editor failed: {e}") }
+}
+
+fn play_editor() -> u8 {
+  [name] = io.list_names(".").filter(name => name.ends_with(".conf"))
+    else panic("one step is open at a time")
+  path: Path = "./{name}"
+  io.make_folders("shown")
+  run = io.list_names("shown").size + 1
+  io.save("shown/{run}", io.read(path))
+  typed = io.read_text("typed/{run}")
+  if typed != ":q" and typed != ":cq" { io.save(path, typed) }
+  if typed.contains(":cq") { 1 } else { 0 }
+}
+
 fn in_lab(scene: fn()) {
   scenarios.run(
     main,
     autostart: false,
+    settings: ["EDITOR=vi", "TMPDIR=."],
+    other_programs: fake_editor,
     files: [("sweeps.csv", sweeps), ("p.json", three_steps)],
     scene,
   )
@@ -164,5 +185,126 @@ test "a reader that goes away ends the tool with 141" with scenarios {
     process = start_command(usual)
     process.close_output()
     expect process.wait_for_exit(1m) == 141
+  })
+}
+
+// Sets what the technician saves in each run of the editor. With ":q" they leave without saving.
+fn will_type(drafts: [Text]) {
+  main_host().edit_disk(
+    disk => for index, draft in drafts { disk.files["typed/{index + 1}"] = copy draft.bytes }
+  )
+}
+
+fn gel_at(strain: Int) -> Text {
+  "material = gel\nstrain_ppm = {strain}\nstart_hz = 100\nend_hz = 0.1\n"
+}
+
+const question = "Edit the step again? If not, it's dropped. [y/n]"
+const too_high = "10001 ppm is outside the linear region of gel, 100 to 10000 ppm"
+const three_listed: List<Text> = ["1. {conditioning}", "2. {amplitude}", "3. {frequency}"]
+
+test "a protocol is written from nothing, a step at a time" with scenarios {
+  in_lab(() => {
+    remove_file("p.json")
+    will_type([
+      gel_at(5000),
+      "temperature_c = 25\nduration_s = 60",
+      "material = gel\nfrequency_hz = 1\nstart_strain_ppm = 100\nend_strain_ppm = 100000",
+    ])
+    expect type_in("insert frequency\ninsert 1 conditioning\ninsert 2 amplitude\nsave")
+      == CommandResult {
+        stdout: lines([
+          "New protocol.",
+          "Inserted step 1: {frequency}",
+          "Inserted step 1: {conditioning}",
+          "Inserted step 2: {amplitude}",
+          "Saved 3 steps.",
+        ]),
+      }
+
+    expect saved_steps() == three_listed
+  })
+}
+
+test "a rejected sweep is opened again as it was typed, under the region's bounds" with scenarios {
+  in_lab(() => {
+    heading = "#: Step 3 (frequency). To abandon this edit, delete every line.\n"
+    footer = "#: Linear regions:\n#: gel: 100 to 10000 ppm\n#: wax: 10 to 50 ppm\n"
+    will_type([heading + "# mine\n" + gel_at(10_001) + footer, ":q", gel_at(10_000)])
+    changed = frequency.replace("5000", "10000")
+    expect type_in("edit 3\nperhaps\ny\nYes\nsave") == CommandResult {
+      stdout: lines(["Opened 3 steps.", "Changed step 3: {changed}", "Saved 3 steps."]),
+      stderr: lines(["rejected: {too_high}", question, question, "rejected: {too_high}", question]),
+    }
+
+    expect read_file("shown/1") == heading + gel_at(5000) + footer
+    for run in [2, 3] {
+      expect read_file("shown/{run}")
+        == heading + "#: Rejected: {too_high}\n# mine\n" + gel_at(10_001) + footer
+    }
+
+    expect saved_steps() == ["1. {conditioning}", "2. {amplitude}", "3. {changed}"]
+  })
+}
+
+test "a mistyped setting or an unmeasured material is rejected in the same way" with scenarios {
+  in_lab(() => {
+    will_type([gel_at(0), gel_at(500).replace("gel", "mud")])
+    expect type_in("insert frequency\ny\nn").stderr == lines([
+      "rejected: strain_ppm must be a whole number from 1 to 9223372036854775807",
+      question,
+      "rejected: no amplitude sweep has been measured for mud",
+      question,
+    ])
+  })
+}
+
+type Abandonment =
+  | dropped
+  | left_unsaved
+  | emptied
+  | emptied_after_rejection
+  | editor_failed
+  | editor_failed_after_saving
+
+test "however a step is abandoned, the protocol is as it was" (way: Abandonment, is_new: Bool)
+    with scenarios {
+  in_lab(() => {
+    (drafts, answers, exit_code): (List<Text>, Text, Int) = match way {
+      :dropped => ([gel_at(99)], "n\n", 0)
+      :left_unsaved => ([":q"], "", 0)
+      :emptied => (["# nothing\n"], "", 0)
+      :emptied_after_rejection => ([gel_at(99), ""], "y\n", 0)
+      :editor_failed => ([":cq"], "", 1)
+      :editor_failed_after_saving => ([gel_at(500) + "# :cq"], "", 1)
+    }
+
+    will_type(drafts)
+
+    result = type_in("{if is_new { "insert 1 frequency" } else { "edit 3" }}\n{answers}list\nquit")
+    expect result.exit_code == exit_code
+    expect result.stdout.ends_with(lines(three_listed))
+    expect result.stderr.contains("your draft is in") == (way is :editor_failed_after_saving)
+    expect read_file("p.json") == three_steps
+  })
+}
+
+test "a step is dropped if the input ends at the question" with scenarios {
+  in_lab(() => {
+    will_type([gel_at(10_001)])
+    expect type_in("edit 3") == CommandResult {
+      stdout: "Opened 3 steps.\nThe protocol is unchanged.\n",
+      stderr: lines(["rejected: {too_high}", question]),
+    }
+  })
+}
+
+test "the editor isn't opened for a step that can't be there, or if none is set" with scenarios {
+  in_lab(() => {
+    expect type_in("insert 5 frequency\nedit 4").stderr
+      == "error: 5 isn't a step number from 1 to 4\nerror: 4 isn't a step number from 1 to 3\n"
+    expect run_command("EDITOR= {usual}", input: "edit 1").stderr
+      == "error: set VISUAL or EDITOR to your editor's command, and start again\n"
+    expect read_file("shown/1") is none
   })
 }

@@ -1,9 +1,12 @@
 // A protocol that's being edited, and what each command does to it.
 import io
 import ./command { Command }
+import ./drafting { draft_step }
+import ./form
 import ./materials { Regions }
 import ./protocol { Protocol }
 import ./protocol_file { ProtocolFile, RejectedStep, rejected_steps }
+import ./step { Kind }
 
 // `saved` is the protocol as it was opened or last saved.
 pub type Session { protocol: Protocol, saved: Protocol, file: ProtocolFile, regions: Regions }
@@ -36,12 +39,14 @@ fn count(protocol: Protocol) -> Text { protocol.steps.size.with_noun("step", "st
 pub fn Session.has_unsaved_changes(self) -> Bool { @protocol != @saved }
 
 pub fn Session.run(edit self, typed: Command) -> Next {
-  // A command that's refused leaves the protocol as it was.
-  claim if fails { @protocol == old @protocol }
+  // A command that's refused, or a step that's abandoned, leaves the protocol as it was.
+  claim if fails or draft_step returned none { @protocol == old @protocol }
 
   match typed {
     :list => @list()
     :regions => for line in materials.describe(@regions) { Console.print(line) }
+    :insert(number, kind) => @insert(number else (@protocol.steps.size + 1), kind)
+    :change(number) => @change(number)
     :move(source, target) => {
       @protocol.move(source, target)
       Console.print("Step {source} is now step {target}.")
@@ -68,6 +73,23 @@ fn Session.list(self) {
     flag = if entry.step.rejection(@regions) is some(reason) { " [rejected: {reason}]" } else { "" }
     Console.print("{entry.number}. {entry.step.summary()}{flag}")
   }
+}
+
+const unchanged = "The protocol is unchanged."
+
+fn Session.insert(edit self, number: Int, kind: Kind) {
+  @protocol.check_insertion(number)
+  step = draft_step(number, kind, form.blank(kind), @regions) else return Console.print(unchanged)
+  @protocol.insert(number, step)
+  Console.print("Inserted step {number}: {step.summary()}")
+}
+
+fn Session.change(edit self, number: Int) {
+  current = @protocol.get(number)
+  step = draft_step(number, current.kind(), form.filled(current), @regions)
+    else return Console.print(unchanged)
+  @protocol.replace(number, step)
+  Console.print("Changed step {number}: {step.summary()}")
 }
 
 fn Session.save(edit self, overwrites: Bool) {
