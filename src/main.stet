@@ -1,13 +1,14 @@
 // Reads the command line and the files, and then runs one command for each line of input.
 import cli
 import io
+import screen_io
 import system
 import user
 import ./command
 import ./materials { Regions }
 import ./protocol_file { ProtocolFile }
 import ./region { Tolerance }
-import ./session { Next, Session }
+import ./session { Next, Refusal, Session }
 import ./technician
 
 // Nothing is written except by a save, which has its own claims, and for the editor.
@@ -51,10 +52,11 @@ fn run_line(edit session: Session, line: Str) -> Next {
 // Returns the exit code.
 fn run_commands(edit session: Session) -> u8 {
   var exit_code: u8 = 0
-  while technician.read_line() is some(line) {
+  while next_line(session) is some(line) {
     next = run_line(edit session, line) catch e {
+      if e is screen_io.Interrupted(_) { return 1 }  // A signal is ending the program.
       io.print_error("error: {e}")
-      exit_code = 1
+      if not technician.is_at_terminal() { exit_code = 1 }  // Nobody may be reading the errors.
       continue
     }
 
@@ -66,6 +68,15 @@ fn run_commands(edit session: Session) -> u8 {
   }
 
   exit_code
+}
+
+// At a terminal, it takes a second Ctrl-D to discard unsaved changes.
+fn next_line(session: Session) -> Text? {
+  is_unsaved = session.has_unsaved_changes()
+  line = technician.read_command(is_unsaved)
+  if line is not none or not is_unsaved or not technician.is_at_terminal() { return line }
+  io.print_error("warning: {Refusal.unsaved}")
+  technician.read_command(is_unsaved)
 }
 
 fn main() -> u8 {

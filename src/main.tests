@@ -1,8 +1,8 @@
 // These tests run the real main on a simulated machine.
 import io
 import server/scenarios {
-  CommandResult, becomes_true, check_all_or_nothing, main_host, read_file, remove_file, run_command,
-  start_command, write_file,
+  CommandResult, HostProcess, becomes_true, check_all_or_nothing, main_host, read_file, remove_file,
+  run_command, start_command, write_file,
 }
 
 // At 5%, gel's region is 100 to 10000 ppm and wax's is 10 to 50 ppm.
@@ -306,5 +306,58 @@ test "the editor isn't opened for a step that can't be there, or if none is set"
     expect run_command("EDITOR= {usual}", input: "edit 1").stderr
       == "error: set VISUAL or EDITOR to your editor's command, and start again\n"
     expect read_file("shown/1") is none
+  })
+}
+
+// Types the keys, and waits for the terminal to show the text after what it showed before.
+fn press(run: HostProcess, keys: Str, expected: Str) {
+  shown = run.terminal_output().size
+  run.type_text(keys)
+  expect becomes_true(5s, () => run.terminal_output()[shown..].contains(expected))
+}
+
+test "at a terminal, Enter edits a rejected step again, and n or Ctrl-C drops it" with scenarios {
+  in_lab(() => {
+    will_type([gel_at(10_001), gel_at(99)])
+    run = start_command(usual, has_terminal: true)
+    press(run, "edit 3\r", "[Y/n]")
+    expect run.terminal_output().contains(too_high)
+    press(run, "\r", "99 ppm is outside")
+    press(run, each("n\r", "\u{3}"), "The protocol is unchanged.")
+    press(run, "oops\r", "that isn't a command")
+    run.type_text("quit\r")
+    expect run.wait_for_exit(5s) == 0
+  })
+}
+
+test "a dumb terminal is asked in plain lines" with scenarios {
+  in_lab(() => {
+    will_type([gel_at(10_001)])
+    run = start_command("TERM=dumb {usual}", has_terminal: true)
+    press(run, "edit 3\r", question)
+    press(run, "n\r", "The protocol is unchanged.")
+    run.type_text("quit\r")
+    expect run.wait_for_exit(5s) == 0
+  })
+}
+
+test "Ctrl-C at the prompt doesn't lose unsaved changes" with scenarios {
+  in_lab(() => {
+    run = start_command(usual, has_terminal: true)
+    press(run, "delete 3\r", "Deleted")
+    run.signal(:int)
+    press(run, "save\r", "Saved 2 steps.")
+    run.signal(:int)
+    expect run.wait_for_exit(5s) == 130
+  })
+}
+
+test "a request to stop ends the program at the question too" with scenarios {
+  in_lab(() => {
+    will_type([gel_at(10_001)])
+    run = start_command(usual, has_terminal: true)
+    press(run, "edit 3\r", "[Y/n]")
+    run.signal(:term)
+    expect run.wait_for_exit(1s) == 143
   })
 }

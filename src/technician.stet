@@ -1,16 +1,43 @@
 // The ways of hearing from the technician: a line of input, a question, and their editor.
 import exec { ExitStatus }
 import io
+import screen_io
+import sockets
 import system
+import terminal
 import user
+import extra/prompt
+
+pub fn is_at_terminal() -> Bool { Terminal.is_terminal(:input) }
 
 // Returns none when the input has ended. It reads nothing ahead, since the editor shares the input.
-pub fn read_line() -> Text? { (try io.read_stdin_line(system.no_limit)).utf8_lossy() }
+fn read_line() -> Text? { (try io.read_stdin_line(system.no_limit)).utf8_lossy() }
+
+// At a terminal this shows a prompt, and Ctrl-C only cancels the line while there's work to lose.
+pub fn read_command(has_unsaved_changes: Bool) -> Text? {
+  if not is_at_terminal() { return read_line() }
+
+  _ = Stdout.flush()
+  _ = Stderr.write("> ")
+  line = if has_unsaved_changes { sockets.ignore_signals([:int], read_line) } else { read_line() }
+  if line is none { io.print_error("") }  // Ctrl-D doesn't end the prompt's line.
+  line
+}
 
 const question = "Edit the step again? If not, it's dropped."
 
-// Having no answer drops the step.
+// Ctrl-C, Ctrl-D and the end of the input drop the step.
 pub fn wants_to_edit_again() -> Bool {
+  if not is_at_terminal() { return ask_in_plain_lines() }
+
+  terminal.prompt(screen => with screen_io.ScreenIo = screen {
+    prompt.confirm(question, true) catch _ { false }
+  }) catch terminal.NoTerminal(_) {
+    ask_in_plain_lines()
+  }
+}
+
+fn ask_in_plain_lines() -> Bool {
   loop {
     io.print_error("{question} [y/n]")
     answer = read_line() else return false

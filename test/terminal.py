@@ -1,0 +1,56 @@
+#!/usr/bin/env python3
+"""Uses the built program, $PROGRAM, at a real terminal, with an editor that reads from it too."""
+import os
+import pty
+import select
+import signal
+import sys
+
+with open("sweeps.csv", "w") as sweeps:
+    sweeps.write("material,strain_ppm,storage_modulus_pa\ngel,100,1000\ngel,1000,950\ngel,5000,400\n")
+with open("editor.sh", "w") as editor:
+    editor.write(r"""printf 'strain? '; read strain
+printf 'material = gel\nstrain_ppm = %s\nstart_hz = 100\nend_hz = 0.1\n' "$strain" > "$1"
+""")
+
+child, terminal = pty.fork()
+if child == 0:
+    signal.signal(signal.SIGINT, signal.SIG_DFL)  # A background job inherits an ignored one.
+    os.environ.update(VISUAL="sh editor.sh", TERM="xterm")
+    os.execv(os.environ["PROGRAM"], ["oscillate", "p.json", "sweeps.csv", "-t", "5"])
+
+
+def press(keys, *expected):
+    """Types the keys, and waits until each expected text has been shown, in order."""
+    os.write(terminal, keys.encode())
+    shown = b""
+    for text in expected:
+        while text.encode() not in shown:
+            if not select.select([terminal], [], [], 30)[0]:
+                sys.exit(f"after {keys!r}, expected {text!r}, but got {shown!r}")
+            shown += os.read(terminal, 4096)
+        shown = shown.split(text.encode(), 1)[1]
+
+
+press("", "New protocol.", "> ")
+press("insert frequency\r", "strain? ")
+press("1001\r", "outside the linear region of gel, 100 to 1000 ppm", "[Y/n]")
+press("y\r", "strain? ")
+press("1000\r", "Inserted step 1", "> ")
+
+# Neither Ctrl-C, wherever it's pressed, nor one Ctrl-D loses that step.
+press("edit 1\r", "strain? ")
+press("\x03", "the protocol is unchanged", "> ")
+press("edit 1\r", "strain? ")
+press("99\r", "[Y/n]")
+press("\x03", "The protocol is unchanged.", "> ")
+press("delete 1\x03", "^C")
+press("\x04", "there are unsaved changes", "> ")
+press("list\r", "1. frequency sweep of gel at 1000 ppm", "> ")
+press("save\r", "Saved 1 step.", "> ")
+
+press("delete 1\r", "Deleted step 1", "> ")
+press("\x04", "there are unsaved changes", "> ")
+press("\x04", "unsaved changes were discarded")
+assert os.waitstatus_to_exitcode(os.waitpid(child, 0)[1]) == 1
+assert '"strain_ppm": 1000' in open("p.json").read()
