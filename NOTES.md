@@ -21,3 +21,26 @@
    keep their settings and their order.
 5. A step that I abandon leaves the protocol as it was.
 6. A save never leaves half a protocol, and never replaces someone else's change unless I say so.
+
+## Other rules
+- Both bounds belong to a region, and a modulus at exactly the percentage is within it. The region
+  isn't extended below the lowest measured strain, or towards the first point that strays.
+- A frequency sweep of a material with no measurements is rejected. An amplitude sweep may name any
+  material, and a frequency sweep needs no amplitude sweep before it in the protocol.
+- Material names are compared exactly, including their case.
+- The measurements are read once, at the start. Their rows may be in any order, and other columns
+  are ignored. One bad row, or a material whose first modulus isn't above 0, stops the start.
+- Strains and durations are whole numbers from 1, frequencies are above 0, and a temperature can't be
+  below absolute zero. A sweep may run up or down.
+- A number with too many decimal places is refused: 6 are kept for a modulus or a frequency, 4 for
+  the tolerance and 2 for a temperature.
+- A mistyped setting is rejected with the same question as a strain outside its region. The step is
+  opened again as it was typed.
+- In a step's settings, a line that starts with # is a comment, and isn't saved. Editing a step can't
+  change its kind.
+- An editor that fails abandons the step. If it had saved a draft, the message says where that is.
+- Ctrl-C, Ctrl-D or the end of the input at the question drops the step.
+- While there are unsaved changes, Ctrl-C at the prompt only cancels the line, and it takes two
+  Ctrl-Ds to leave. Closing the terminal loses them.
+- Piped commands carry on after one fails. Dropping a step isn't a failure.
+- A protocol file that's damaged, empty or not numbered 1 to n isn't opened, and is left as it is.
