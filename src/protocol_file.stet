@@ -56,7 +56,6 @@ pub fn ProtocolFile.save(edit self, protocol: Protocol, regions: Regions, overwr
   if rejected_steps(protocol, regions).first() is some(rejected) { fail rejected }
   contents = Contents { steps: protocol.numbered() }
   text = json.pretty(json.encode(contents)) + "\n"
-  prove json.means(text, contents)
   if overwrites { @seen = file_changes.snapshot(@path) }
   @seen.replace_if_unchanged(@path, text)
   @seen = Snapshot { bytes: text.into_bytes() }

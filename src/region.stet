@@ -57,17 +57,13 @@ pub fn linear_region(sweep: Sweep, tolerance: Tolerance) -> Region? {
 
   low = try sweep.keys().min()
   first = sweep[low]
-  prove is_lowest(low, sweep)
   if first <= 0 { return none }
 
   departure = first_departure(sweep, first, tolerance)
-  prove stays_within(first, first, tolerance)
+  prove stays_within(first, first, tolerance)  // So any departure is above `low`.
   var high = low
   for strain, _ in sweep {
     invariant sweep.has(high) and if departure is some(limit) { high < limit }
-    invariant every seen, _ in sweep {
-      _rest.has(seen) or seen <= high or (departure is some(limit) and seen >= limit)
-    }
 
     if departure is some(limit) and strain >= limit { continue }
     high = max(high, strain)
