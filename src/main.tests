@@ -127,16 +127,89 @@ test "a refused command changes nothing, and the session goes on" with scenarios
   })
 }
 
+const unsaved = "error: there are unsaved changes; type save, or quit! to discard them"
+const discarded = "oscillate: the input ended, and unsaved changes were discarded"
+
+const file_changed =
+  "error: not saved: the file has changed since it was read; type save! to replace it"
+
 test "unsaved changes are never discarded silently" with scenarios {
   in_lab(() => {
-    ended = type_in("delete 1\nquit")
+    will_type([gel_at(500), gel_at(500)])
+    change = each("delete 1", "move 1 2", "edit 3", "insert frequency")
+    ended = type_in("{change}\nquit")
     expect ended.exit_code == 1
-    expect ended.stderr == lines([
-      "error: there are unsaved changes; type save, or quit! to discard them",
-      "oscillate: the input ended, and unsaved changes were discarded",
-    ])
-    expect type_in("delete 1\nquit!").exit_code == 0
+    expect ended.stderr == lines([unsaved, discarded])
+    expect type_in("{change}\nquit!").exit_code == 0
     expect read_file("p.json") == three_steps
+  })
+}
+
+test "a change that has been undone needs no save" with scenarios {
+  in_lab(() => expect type_in("move 1 3\nmove 3 1\nquit").exit_code == 0)
+}
+
+test "after a save that's refused, the changes are still unsaved" with scenarios {
+  in_lab(() => {
+    write_file("sweeps.csv", sweeps + "\ngel,2000,900")
+    expect type_in("delete 1\n{each("save", "save!")}\nquit").stderr
+      .ends_with(lines([unsaved, discarded]))
+  })
+}
+
+// Types the commands, and lets the program carry them out.
+fn enter(run: HostProcess, commands: Str) {
+  run.type_text("{commands}\n")
+  expect run.wait_for_exit(1s) is none
+}
+
+fn set_free_space(bytes: Int) { main_host().edit_disk(disk => disk.free_bytes = bytes) }
+
+const disk_full = "error: the save failed: p.json: the disk is full"
+
+test "after a save that fails, the changes are still unsaved, and can be saved later"
+    with scenarios {
+  in_lab(() => {
+    run = start_command(usual)
+    set_free_space(0)
+    enter(run, "delete 3\n{each("save", "save!")}\nquit")
+    expect read_file("p.json") == three_steps
+
+    set_free_space(1_000_000)
+    run.type_text("save\nquit\n")
+    expect run.wait_for_exit(1m) == 1
+    expect run.stderr() == lines([disk_full, unsaved])
+    expect saved_steps() == three_listed[..2]
+  })
+}
+
+test "a protocol with no steps is saved like any other" with scenarios {
+  in_lab(() => {
+    expect type_in("delete 1\ndelete 1\ndelete 1\nsave\nquit").stdout.ends_with("Saved 0 steps.\n")
+    expect type_in("list\ndelete 1") == CommandResult {
+      exit_code: 1,
+      stdout: "Opened 0 steps.\nThe protocol has no steps.\n",
+      stderr: "error: the protocol has no steps\n",
+    }
+
+    remove_file("p.json")
+    expect type_in("save").stdout == "New protocol.\nSaved 0 steps.\n"
+    expect type_in("").stdout == "Opened 0 steps.\n"
+  })
+}
+
+test "save! replaces someone else's change, and save doesn't" with scenarios {
+  in_lab(() => {
+    run = start_command(usual)
+    enter(run, "delete 3")
+    expect type_in("delete 1\nsave").exit_code == 0
+    enter(run, "save\nsave\nquit")
+    expect saved_steps() == ["1. {amplitude}", "2. {frequency}"]
+
+    run.type_text("save!\nquit\n")
+    expect run.wait_for_exit(1m) == 1
+    expect run.stderr() == lines([file_changed, file_changed, unsaved])
+    expect saved_steps() == three_listed[..2]
   })
 }
 
@@ -170,8 +243,7 @@ test "of two technicians who save at once, one is told, and no change is mixed i
       (first, [conditioning, amplitude])
     }
 
-    expect loser.stderr()
-      == "error: not saved: the file has changed since it was read; type save! to replace it\n"
+    expect loser.stderr() == lines([file_changed])
     expect saved_steps() == ["1. {kept[0]}", "2. {kept[1]}"]
   })
 }
