@@ -42,5 +42,6 @@
 - Ctrl-C, Ctrl-D or the end of the input at the question drops the step.
 - While there are unsaved changes, Ctrl-C at the prompt only cancels the line, and it takes two
   Ctrl-Ds to leave. Closing the terminal loses them.
+- `save!` gives permission for that one save. If it fails, a plain `save` is still refused.
 - Piped commands carry on after one fails. Dropping a step isn't a failure.
 - A protocol file that's damaged, empty or not numbered 1 to n isn't opened, and is left as it is.

@@ -213,6 +213,21 @@ test "save! replaces someone else's change, and save doesn't" with scenarios {
   })
 }
 
+test "a save! that fails doesn't let a later save replace someone else's change" with scenarios {
+  in_lab(() => {
+    run = start_command(usual)
+    enter(run, "delete 3")
+    expect type_in("delete 1\nsave").exit_code == 0
+    set_free_space(0)
+    enter(run, "save!")
+
+    set_free_space(1_000_000)
+    enter(run, "save")
+    expect run.stderr() == lines([disk_full, file_changed])
+    expect saved_steps() == ["1. {amplitude}", "2. {frequency}"]
+  })
+}
+
 test "a sweep whose region has shrunk is flagged, and has to go before a save" with scenarios {
   in_lab(() => {
     write_file("sweeps.csv", sweeps + "\ngel,2000,900")

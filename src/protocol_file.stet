@@ -56,8 +56,10 @@ pub fn ProtocolFile.save(edit self, protocol: Protocol, regions: Regions, overwr
   if rejected_steps(protocol, regions).first() is some(rejected) { fail rejected }
   contents = Contents { steps: protocol.numbered() }
   text = json.pretty(json.encode(contents)) + "\n"
-  if overwrites { @seen = file_changes.snapshot(@path) }
-  @seen.replace_if_unchanged(@path, text)
+
+  // `seen` isn't updated yet, or a save! that failed would let the next save overwrite too.
+  replaced = if overwrites { file_changes.snapshot(@path) } else { @seen }
+  replaced.replace_if_unchanged(@path, text)
   @seen = Snapshot { bytes: text.into_bytes() }
 }
 
