@@ -21,6 +21,7 @@
    keep their settings and their order.
 5. A step that I abandon leaves the protocol as it was.
 6. A save never leaves half a protocol, and never replaces someone else's change unless I say so.
+7. `quit` leaves only if my changes have been saved, and a save that's reported was written.
 
 ## Other rules
 - Both bounds belong to a region, and a modulus at exactly the percentage is within it. The region
@@ -42,6 +43,8 @@
 - Ctrl-C, Ctrl-D or the end of the input at the question drops the step.
 - While there are unsaved changes, Ctrl-C at the prompt only cancels the line, and it takes two
   Ctrl-Ds to leave. Closing the terminal loses them.
+- A save that the disk fails may still have replaced the file. So its changes count as unsaved until
+  a save succeeds, even if they're undone, and that may take `save!`.
 - `save!` gives permission for that one save. If it fails, a plain `save` is still refused.
 - Piped commands carry on after one fails. Dropping a step isn't a failure.
 - A protocol file that's damaged, empty or not numbered 1 to n isn't opened, and is left as it is.

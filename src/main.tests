@@ -183,6 +183,34 @@ test "after a save that fails, the changes are still unsaved, and can be saved l
   })
 }
 
+test "a save that fails with nothing to lose doesn't hold up quit" with scenarios {
+  in_lab(() => {
+    set_free_space(0)
+    expect type_in("save\nquit").stderr == lines([disk_full])
+  })
+}
+
+test "after a save that may have been written, undoing the change still needs a save"
+    with scenarios {
+  in_lab(() => {
+    run = start_command(usual)
+    enter(run, "move 1 3")
+
+    // The new file is synced and put in place, but its folder can't be synced.
+    main_host().edit_disk(disk => disk.syncs_before_failure = 1)
+    enter(run, "save")
+    main_host().edit_disk(disk => disk.syncs_before_failure = none)
+    expect run.stderr().starts_with("error: the save failed")
+    expect saved_steps() == ["1. {amplitude}", "2. {frequency}", "3. {conditioning}"]
+
+    enter(run, "move 3 1\nquit")
+    expect run.stderr().ends_with(lines([unsaved]))
+    run.type_text("save!\nquit\n")
+    expect run.wait_for_exit(1m) == 1
+    expect saved_steps() == three_listed
+  })
+}
+
 test "a protocol with no steps is saved like any other" with scenarios {
   in_lab(() => {
     expect type_in("delete 1\ndelete 1\ndelete 1\nsave\nquit").stdout.ends_with("Saved 0 steps.\n")

@@ -8,8 +8,9 @@ import ./protocol { Protocol }
 import ./protocol_file { ProtocolFile, RejectedStep, rejected_steps }
 import ./step { Kind }
 
-// `saved` is the protocol as it was opened or last saved.
-pub type Session { protocol: Protocol, saved: Protocol, file: ProtocolFile, regions: Regions }
+// `saved` is the protocol as it was opened or last saved, or none if a failed save left that in
+// doubt.
+pub type Session { protocol: Protocol, saved: Protocol?, file: ProtocolFile, regions: Regions }
 
 pub type Next = carry_on | quit
 
@@ -99,11 +100,13 @@ fn Session.save(edit self, overwrites: Bool) {
       io.Error(failure) => if failure.reason is :changed {
         Refusal.changed
       } else {
+        // A write can fail after it has replaced the file, so undoing the changes won't do now.
+        if @has_unsaved_changes() { @saved = none }
         Refusal.not_written(failure)
       }
     }
   }
 
   @saved = @protocol
-  Console.print("Saved {count(@saved)}.")
+  Console.print("Saved {count(@protocol)}.")
 }
