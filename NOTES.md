@@ -40,7 +40,7 @@
 - In a step's settings, a line that starts with # is a comment, and isn't saved. Editing a step can't
   change its kind.
 - An editor that fails abandons the step. If it had saved a draft, the message says where that is.
-- Ctrl-C, Ctrl-D or the end of the input at the question drops the step.
+- Ctrl-C or Ctrl-D at a terminal's question drops the step, and so does the end of piped input.
 - While there are unsaved changes, Ctrl-C at the prompt only cancels the line, and it takes two
   Ctrl-Ds to leave. Closing the terminal loses them.
 - A save that the disk fails may still have replaced the file. So its changes count as unsaved until

@@ -431,14 +431,15 @@ fn press(run: HostProcess, keys: Str, expected: Str) {
   expect becomes_true(5s, () => run.terminal_output()[shown..].contains(expected))
 }
 
-test "at a terminal, Enter edits a rejected step again, and n or Ctrl-C drops it" with scenarios {
+test "at a terminal, Enter edits a rejected step again, and n, Ctrl-C or Ctrl-D drops it"
+    with scenarios {
   in_lab(() => {
     will_type([gel_at(10_001), gel_at(99)])
     run = start_command(usual, has_terminal: true)
     press(run, "edit 3\r", "[Y/n]")
     expect run.terminal_output().contains(too_high)
     press(run, "\r", "99 ppm is outside")
-    press(run, each("n\r", "\u{3}"), "The protocol is unchanged.")
+    press(run, each("n\r", "\u{3}", "\u{4}"), "The protocol is unchanged.")
     press(run, "oops\r", "that isn't a command")
     run.type_text("quit\r")
     expect run.wait_for_exit(5s) == 0
@@ -453,6 +454,25 @@ test "a dumb terminal is asked in plain lines" with scenarios {
     press(run, "n\r", "The protocol is unchanged.")
     run.type_text("quit\r")
     expect run.wait_for_exit(5s) == 0
+  })
+}
+
+test "Ctrl-C at a dumb terminal's question drops the step, and keeps unsaved changes"
+    with scenarios {
+  in_lab(() => {
+    will_type([gel_at(10_001), gel_at(10_001)])
+    run = start_command("TERM=dumb {usual}", has_terminal: true)
+    press(run, "delete 1\r", "Deleted")
+    for _ in 0..2 {
+      press(run, "edit 2\r", question)
+      run.signal(:int)
+      expect run.wait_for_exit(1m) is none
+    }
+
+    press(run, "save\r", "Saved 2 steps.")
+    run.type_text("quit\r")
+    expect run.wait_for_exit(5s) == 0
+    expect saved_steps() == ["1. {amplitude}", "2. {frequency}"]
   })
 }
 

@@ -33,8 +33,17 @@ pub fn wants_to_edit_again() -> Bool {
   terminal.prompt(screen => with screen_io.ScreenIo = screen {
     prompt.confirm(question, true) catch _ { false }
   }) catch terminal.NoTerminal(_) {
-    ask_in_plain_lines()
+    ask_at_dumb_terminal()
   }
+}
+
+// Here Ctrl-C is a signal, which would end the program and lose any unsaved changes.
+fn ask_at_dumb_terminal() -> Bool {
+  (answer, signal) = sockets.until_signal([:int], 5s, () => {
+    ask_in_plain_lines() catch io.Error { reason: :canceled, .. } { false }
+  })
+
+  answer and signal is none
 }
 
 fn ask_in_plain_lines() -> Bool {

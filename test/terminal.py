@@ -13,11 +13,15 @@ with open("editor.sh", "w") as editor:
 printf 'material = gel\nstrain_ppm = %s\nstart_hz = 100\nend_hz = 0.1\n' "$strain" > "$1"
 """)
 
-child, terminal = pty.fork()
-if child == 0:
-    signal.signal(signal.SIGINT, signal.SIG_DFL)  # A background job inherits an ignored one.
-    os.environ.update(VISUAL="sh editor.sh", TERM="xterm")
-    os.execv(os.environ["PROGRAM"], ["oscillate", "p.json", "sweeps.csv", "-t", "5"])
+
+def start(term):
+    """Returns the program's process id and its terminal."""
+    child, terminal = pty.fork()
+    if child == 0:
+        signal.signal(signal.SIGINT, signal.SIG_DFL)  # A background job inherits an ignored one.
+        os.environ.update(VISUAL="sh editor.sh", TERM=term)
+        os.execv(os.environ["PROGRAM"], ["oscillate", "p.json", "sweeps.csv", "-t", "5"])
+    return child, terminal
 
 
 def press(keys, *expected):
@@ -32,6 +36,7 @@ def press(keys, *expected):
         shown = shown.split(text.encode(), 1)[1]
 
 
+child, terminal = start("xterm")
 press("", "New protocol.", "> ")
 press("insert frequency\r", "strain? ")
 press("1001\r", "outside the linear region of gel, 100 to 1000 ppm", "[Y/n]")
@@ -54,3 +59,21 @@ press("\x04", "there are unsaved changes", "> ")
 press("\x04", "unsaved changes were discarded")
 assert os.waitstatus_to_exitcode(os.waitpid(child, 0)[1]) == 1
 assert '"strain_ppm": 1000' in open("p.json").read()
+
+# Ctrl-C or Ctrl-D at the question drops just that edit, however the question is asked. The unsaved
+# step is kept, and the next Ctrl-D still counts as the first.
+for term, question in [("xterm", "[Y/n]"), ("dumb", "[y/n]")]:
+    for key in ["\x04", "\x03"]:
+        os.remove("p.json")
+        child, terminal = start(term)
+        press("", "New protocol.", "> ")
+        press("insert frequency\r", "strain? ")
+        press("500\r", "Inserted step 1", "> ")
+        press("edit 1\r", "strain? ")
+        press("99\r", question)
+        press(key, "The protocol is unchanged.", "> ")
+        press("\x04", "there are unsaved changes", "> ")
+        press("save\r", "Saved 1 step.", "> ")
+        press("quit\r")
+        assert os.waitstatus_to_exitcode(os.waitpid(child, 0)[1]) == 0
+        assert '"strain_ppm": 500' in open("p.json").read()
