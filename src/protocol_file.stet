@@ -1,5 +1,6 @@
 // Reads and saves a protocol, as JSON. This is the only module that writes the protocol's file.
 import file_changes { Snapshot }
+import io
 import json { Json }
 import ./materials { Regions }
 import ./protocol { Numbered, Protocol, is_numbering }
@@ -23,13 +24,34 @@ pub RejectedStep is Shown {
   fn text(self) -> Text { "step {@number}: {@rejection}" }
 }
 
+// The file had just these steps, numbered 1 to n, when this program last read or wrote it. A file
+// that doesn't exist has no steps.
+pub spec fn ProtocolFile.holds(self, protocol: Protocol) -> Bool {
+  if @seen.bytes is some(bytes) {
+    any contents: Contents {
+      (json.means(bytes, contents) or json.means_as_saved(json.unmarked(bytes), contents))
+        and is_numbering(contents.steps, protocol.steps)
+    }
+  } else {
+    protocol.steps.is_empty()
+  }
+}
+
 pub fn ProtocolFile.open(path: Path) -> ProtocolFile {
+  claim if succeeds {
+    result.path == path and any file_changes.snapshot(from, _) returned found {
+      from == path and found == result.seen
+    }
+  }
+
   ProtocolFile { path, seen: file_changes.snapshot(path) }
 }
 
 // Returns none if the file doesn't exist yet. Regions aren't checked here, so that a protocol can
 // be opened and corrected after its material has been measured again.
 pub fn ProtocolFile.protocol(self) -> Protocol? {
+  claim if succeeds { @holds(result else Protocol {}) }
+
   contents = json.decode_saved<Contents>(try @seen.bytes)
   for index, entry in contents.steps {
     if entry.number != index + 1 {
@@ -52,6 +74,30 @@ pub fn ProtocolFile.save(edit self, protocol: Protocol, regions: Regions, overwr
   }
 
   claim never uses files except [files.read, Snapshot.replace_if_unchanged]
+
+  // It replaces only what it last saw in its own file, or on request, whatever is there now.
+  claim before Snapshot.replace_if_unchanged(expected, path, _, _) {
+    path == old @path
+      and if overwrites {
+        any file_changes.snapshot(from, _) returned found { from == path and found == expected }
+      } else {
+        expected == old @seen
+      }
+  }
+
+  // Only a step outside its region, or the disk, stands in the way of a save.
+  claim (fails RejectedStep) == not every step in protocol.steps { is_meaningful(step, regions) }
+  claim if fails io.Error {
+    Snapshot.replace_if_unchanged failed _ or file_changes.snapshot failed _
+  }
+
+  claim if succeeds {
+    @holds(protocol)
+      and @path == old @path
+      and any Snapshot.replace_if_unchanged(_, _, bytes, _) returned _ { @seen.bytes == bytes }
+  } else {
+    self == old self
+  }
 
   if rejected_steps(protocol, regions).first() is some(rejected) { fail rejected }
   contents = Contents { steps: protocol.numbered() }
