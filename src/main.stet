@@ -51,6 +51,11 @@ fn run_line(edit session: Session, line: Str) -> Next {
 
 // Returns the exit code.
 fn run_commands(edit session: Session) -> u8 {
+  // It never reports success with changes unsaved, unless the technician typed quit!.
+  claim if succeeds and result == 0 {
+    session.is_on_disk() or last command.parse returned some(:quit(true))
+  }
+
   var exit_code: u8 = 0
   while next_line(session) is some(line) {
     next = run_line(edit session, line) catch e {

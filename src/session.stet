@@ -11,6 +11,10 @@ import ./step { Kind }
 // `saved` is the protocol as it was opened or last saved, or none if a failed save left that in
 // doubt.
 pub type Session { protocol: Protocol, saved: Protocol?, file: ProtocolFile, regions: Regions }
+  claim if @saved is some(saved) { @file.holds(saved) }
+
+// Leaving now would lose nothing.
+pub spec fn Session.is_on_disk(self) -> Bool { @file.holds(@protocol) }
 
 pub type Next = carry_on | quit
 
@@ -28,6 +32,8 @@ pub Refusal is Shown {
 }
 
 pub fn Session.start(take file: ProtocolFile, take regions: Regions) -> Session {
+  claim if succeeds { not result.has_unsaved_changes() }
+
   found = file.protocol()
   Console.print(if found is some(saved) { "Opened {count(saved)}." } else { "New protocol." })
   protocol = found else Protocol {}
@@ -37,11 +43,36 @@ pub fn Session.start(take file: ProtocolFile, take regions: Regions) -> Session 
 
 fn count(protocol: Protocol) -> Text { protocol.steps.size.with_noun("step", "steps") }
 
-pub fn Session.has_unsaved_changes(self) -> Bool { @protocol != @saved }
+pub fn Session.has_unsaved_changes(self) -> Bool {
+  claim result or @is_on_disk()
+
+  @protocol != @saved
+}
 
 pub fn Session.run(edit self, typed: Command) -> Next {
   // A command that's refused, or a step that's abandoned, leaves the protocol as it was.
   claim if fails or draft_step returned none { @protocol == old @protocol }
+
+  // Only quit ends a session, and only quit! does so with unsaved changes.
+  claim if typed is :quit(discards) {
+    succeeds == (discards or not (old self).has_unsaved_changes())
+  }
+
+  claim if succeeds { (result is :quit) == (typed is :quit(_)) }
+
+  // Only save and save! write, and only save! may overwrite. Neither is skipped or fails
+  // unreported.
+  claim before ProtocolFile.save(file, written, _, overwrites) {
+    typed == :save(overwrites) and file == old @file and written == old @protocol
+  }
+
+  claim if typed is :save(_) {
+    ProtocolFile.save called
+      and succeeds == (ProtocolFile.save returned _)
+      and if succeeds { not @has_unsaved_changes() }
+  } else {
+    @file == old @file and @saved == old @saved
+  }
 
   match typed {
     :list => @list()
