@@ -86,8 +86,10 @@ pub fn Protocol.move(edit self, source: Int, target: Int) {
   @steps.insert(target_index, step)
 }
 
-spec fn with_step(steps: [Step], number: Int, step: Step) -> [Step] {
+pub spec fn with_step(steps: [Step], number: Int, step: Step) -> [Step] {
   steps[..number - 1] + [step] + steps[number - 1..]
 }
 
-spec fn without_step(steps: [Step], number: Int) -> [Step] { steps[..number - 1] + steps[number..] }
+pub spec fn without_step(steps: [Step], number: Int) -> [Step] {
+  steps[..number - 1] + steps[number..]
+}

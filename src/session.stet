@@ -4,9 +4,9 @@ import ./command { Command }
 import ./drafting { draft_step }
 import ./form
 import ./materials { Regions }
-import ./protocol { Protocol }
+import ./protocol { Protocol, with_step, without_step }
 import ./protocol_file { ProtocolFile, RejectedStep, rejected_steps }
-import ./step { Kind }
+import ./step { Kind, Step }
 
 // `saved` is the protocol as it was opened or last saved, or none if a failed save left that in
 // doubt.
@@ -53,6 +53,31 @@ pub fn Session.run(edit self, typed: Command) -> Next {
   // A command that's refused, or a step that's abandoned, leaves the protocol as it was.
   claim if fails or draft_step returned none { @protocol == old @protocol }
 
+  // Otherwise it makes just the change that was asked for.
+  claim if succeeds and not draft_step returned none {
+    is_carried_out(typed, old @protocol.steps, @protocol.steps)
+  }
+
+  // A command is refused for a number that's out of range. Apart from save and quit, nothing else
+  // refuses one but a failure while its step is being edited.
+  claim if typed is not (:save(_) | :quit(_)) {
+    succeeds == (is_in_range(typed, old @protocol.steps.size) and draft_step never failed)
+  }
+
+  // The editor is opened once, and on the step that was asked for.
+  claim before draft_step(number, kind, settings, _) {
+    spec steps = old @protocol.steps
+    draft_step never called and is_in_range(typed, steps.size) and match typed {
+      :insert(asked, new_kind) => number == (asked else (steps.size + 1))
+        and kind == new_kind
+        and settings == form.blank(kind)
+      :change(asked) => number == asked
+        and kind == steps[number - 1].kind()
+        and settings == form.filled(steps[number - 1])
+      else => false
+    }
+  }
+
   // Only quit ends a session, and only quit! does so with unsaved changes.
   claim if typed is :quit(discards) {
     succeeds == (discards or not (old self).has_unsaved_changes())
@@ -97,6 +122,28 @@ pub fn Session.run(edit self, typed: Command) -> Next {
   }
 
   :carry_on
+}
+
+spec fn is_in_range(typed: Command, last: Int) -> Bool {
+  match typed {
+    :insert(number, _) => 1 <= (number else 1) <= last + 1
+    :change(number) | :delete(number) => 1 <= number <= last
+    :move(source, target) => 1 <= source <= last and 1 <= target <= last
+    :list | :regions | :save(_) | :quit(_) | :help => true
+  }
+}
+
+// A step that's inserted or changed is the one that came back from the editor.
+spec fn is_carried_out(typed: Command, was: [Step], now: [Step]) -> Bool {
+  is_in_range(typed, was.size) and match typed {
+    :insert(number, _) => last draft_step returned some(step)
+      and now == with_step(was, number else (was.size + 1), step)
+    :change(number) =>
+      last draft_step returned some(step) and now == was[..number - 1] + [step] + was[number..]
+    :move(source, target) => now == with_step(without_step(was, source), target, was[source - 1])
+    :delete(number) => now == without_step(was, number)
+    :list | :regions | :save(_) | :quit(_) | :help => now == was
+  }
 }
 
 fn Session.list(self) {
