@@ -14,12 +14,44 @@ pub fn draft_step(number: Int, kind: Kind, settings: Str, regions: Regions) -> S
     step.kind() == kind and is_meaningful(step, regions)
   }
 
+  // The step is the one in the last draft.
+  claim if succeeds and result is some(step) {
+    last technician.edit_text returned draft and form.parse(kind, draft) == step
+  }
+
+  // A step is given up only by the technician, who left the first draft alone, emptied a draft, or
+  // said no when asked about the last one.
+  claim if succeeds and result is none {
+    last technician.edit_text returned draft
+      and ((drafts() == 1 and form.setting_lines(draft) == form.setting_lines(settings))
+        or form.setting_lines(draft).is_empty()
+        or (questions() == drafts() and last technician.wants_to_edit_again returned false))
+  }
+
+  // They're asked once about a draft, and never about a valid one.
+  claim before technician.wants_to_edit_again {
+    questions() == drafts() - 1
+      and last technician.edit_text returned draft
+      and not (form.parse(kind, draft) returns step and is_meaningful(step, regions))
+  }
+
+  // The editor is opened again only after a yes.
+  claim before technician.edit_text(_) {
+    questions() == drafts() and (drafts() == 0 or last technician.wants_to_edit_again returned true)
+  }
+
+  // A rejection is never a failure, which would drop the step without asking.
+  claim fails == (technician.edit_text failed _ or technician.wants_to_edit_again failed _)
+
   heading = "Step {number} ({kind.name}). To abandon this edit, delete every line."
   footer = if kind is :frequency { ["Linear regions:"] + materials.describe(regions) } else { [] }
   var draft = technician.edit_text(notes([heading]) + settings + notes(footer))
   if form.setting_lines(draft) == form.setting_lines(settings) { return none }
 
   while not form.setting_lines(draft).is_empty() {
+    invariant last technician.edit_text returned latest and identical(latest, draft)
+    invariant questions() == drafts() - 1
+
     step = accept(kind, draft, regions) catch e {
       io.print_error("rejected: {e}")
       if not technician.wants_to_edit_again() { return none }
@@ -35,7 +67,14 @@ pub fn draft_step(number: Int, kind: Kind, settings: Str, regions: Regions) -> S
   none
 }
 
+spec fn drafts() -> Int { technician.edit_text.calls.size }
+
+spec fn questions() -> Int { technician.wants_to_edit_again.calls.size }
+
 fn accept(kind: Kind, draft: Str, regions: Regions) -> Step {
+  claim succeeds == (form.parse(kind, draft) returns step and is_meaningful(step, regions))
+  claim if succeeds { form.parse(kind, draft) == result }
+
   step = form.parse(kind, draft)
   if step.rejection(regions) is some(rejection) { fail rejection }
   step
