@@ -37,6 +37,17 @@ pub Unusable is Shown {
 }
 
 pub fn read_regions(text: Str, tolerance: Tolerance) -> Regions {
+  // Each material that was measured has the region of its own sweep, and no other has a region.
+  claim if succeeds {
+    last read_sweeps(text) returned sweeps and every material: Text {
+      if sweeps.get(material) is some(sweep) {
+        result.has(material) and region.linear_region(sweep, tolerance) == result[material]
+      } else {
+        not result.has(material)
+      }
+    }
+  }
+
   var regions = Regions()
   for material, sweep in read_sweeps(text) {
     regions[material] =
@@ -47,6 +58,25 @@ pub fn read_regions(text: Str, tolerance: Tolerance) -> Regions {
 }
 
 fn read_sweeps(text: Str) -> Map<Text, Sweep> {
+  // Each point that's read is in its own material's sweep.
+  claim if succeeds {
+    every csv.Reader.decode<Point>(_, _) returned point { has_point(result, point) }
+  }
+
+  // A sweep has no other points.
+  claim if succeeds {
+    every material, sweep in result {
+      every strain, _ in sweep { was_read(material, strain) }
+    }
+  }
+
+  // No row is skipped. The header and the end of the text each take one call of `next`.
+  claim if succeeds {
+    last csv.Reader.next returned false
+      and csv.Reader.decode<Point> never failed
+      and csv.Reader.decode<Point>.calls.size == csv.Reader.next.calls.size - 2
+  }
+
   var sweeps = Map<Text, Sweep>(), rows = csv.named_reader(text, ',')
   while rows.next() {
     point = rows.decode<Point>(csv.RecordOptions { trim_cells: true })
@@ -60,6 +90,18 @@ fn read_sweeps(text: Str) -> Map<Text, Sweep> {
   }
 
   sweeps
+}
+
+spec fn has_point(sweeps: Map<Text, Sweep>, point: Point) -> Bool {
+  sweeps.get(point.material) is some(sweep)
+    and sweep.get(point.strain_ppm) is some(modulus)
+    and Modulus.read(point.storage_modulus_pa) == modulus
+}
+
+spec fn was_read(material: Str, strain: Int) -> Bool {
+  any csv.Reader.decode<Point>(_, _) returned point {
+    point.material == material and point.strain_ppm == strain
+  }
 }
 
 // Returns a line for each material, in order of name.
