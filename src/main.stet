@@ -1,10 +1,12 @@
 // Reads the command line and the files, and then runs one command for each line of input.
 import cli
+import file_changes
 import io
 import screen_io
 import system
 import user
 import ./command
+import ./drafting
 import ./materials { Regions }
 import ./protocol_file { ProtocolFile }
 import ./region { Tolerance }
@@ -13,6 +15,29 @@ import ./technician
 
 // Nothing is written except by a save, which has its own claims, and for the editor.
 claim never uses files except [files.read, ProtocolFile.save, user.any_editor]
+
+// The regions are worked out once, from the file and the tolerance on the command line.
+claim before materials.read_regions(text, tolerance) {
+  materials.read_regions never called
+    and last cli.read<Options> returned options
+    and tolerance == options.tolerance
+    and any io.read_text(path, _) returned contents {
+      path == options.sweeps.path() and contents == text
+    }
+}
+
+// Every draft and every save is judged by those regions.
+claim before drafting.draft_step(_, _, _, regions) { are_loaded(regions) }
+claim before ProtocolFile.save(_, _, regions, _) { are_loaded(regions) }
+
+spec fn are_loaded(regions: Regions) -> Bool {
+  last materials.read_regions returned loaded and identical(regions, loaded)
+}
+
+// A save goes to the protocol that the command line names.
+claim before file_changes.Snapshot.replace_if_unchanged(_, path, _, _) {
+  last cli.read<Options> returned options and path == options.protocol.path()
+}
 
 // Edits a rheometer test protocol. Once it has started, type help for the commands.
 data Options {

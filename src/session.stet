@@ -12,6 +12,7 @@ import ./step { Kind, Step }
 // doubt.
 pub type Session { protocol: Protocol, saved: Protocol?, file: ProtocolFile, regions: Regions }
   claim if @saved is some(saved) { @file.holds(saved) }
+  claim every method { identical(@regions, old @regions) }
 
 // Leaving now would lose nothing.
 pub spec fn Session.is_on_disk(self) -> Bool { @file.holds(@protocol) }
