@@ -496,3 +496,130 @@ test "a request to stop ends the program at the question too" with scenarios {
     expect run.wait_for_exit(1s) == 143
   })
 }
+
+type Position = Int where 0 <= it <= 3  // The protocol starts with two steps.
+
+table Strain | ppm: Int {
+  too_low    | 99
+  lowest     | 100
+  highest    | 10_000
+  too_high   | 10_001
+}
+
+type Action =
+  | insert(Position, Strain)
+  | change(Position, Strain)
+  | move(Position, Position)
+  | delete(Position)
+  | save(overwrites: Bool)
+  | quit
+  | rival_saves  // Someone else puts a protocol of their own in the file.
+
+type Actions = List<Action> where it.size <= 12
+
+// A session as the notes describe it. Each step is a frequency sweep of gel, known by its strain.
+type Model {
+  steps: List<Int> = [200, 300],
+  saved: List<Int> = [200, 300],
+  file: List<Int> = [200, 300],
+  is_file_changed: Bool = false,
+  has_quit: Bool = false,
+  drafts: Int = 0,
+}
+
+fn Model.has_step(self, number: Int) -> Bool { 1 <= number <= @steps.size }
+
+// Has the editor save this strain. Returns whether the program should accept it.
+fn Model.draft(edit self, strain: Strain) -> Bool {
+  @drafts += 1
+  write_file("typed/{@drafts}", gel_at(strain.ppm))
+  strain is :lowest | :highest
+}
+
+// Carries out the action, and returns what the technician types for it.
+fn Model.apply(edit self, action: Action) -> Text {
+  match action {
+    :insert(number, strain) => {
+      typed = "insert {number} frequency\n"
+      if not (1 <= number <= @steps.size + 1) { return typed }
+      if not @draft(strain) { return typed + "n\n" }
+      @steps.insert(number - 1, strain.ppm)
+      typed
+    }
+    :change(number, strain) => {
+      typed = "edit {number}\n"
+      if not @has_step(number) { return typed }
+      if not @draft(strain) { return typed + "n\n" }
+      @steps[number - 1] = strain.ppm
+      typed
+    }
+    :move(source, target) => {
+      if @has_step(source) and @has_step(target) {
+        strain = @steps.remove(source - 1)
+        @steps.insert(target - 1, strain)
+      }
+
+      "move {source} {target}\n"
+    }
+    :delete(number) => {
+      if @has_step(number) { @steps.remove(number - 1) }
+      "delete {number}\n"
+    }
+    :save(overwrites) => {
+      if overwrites or not @is_file_changed {
+        (@saved, @file, @is_file_changed) = (@steps, @steps, false)
+      }
+
+      if overwrites { "save!\n" } else { "save\n" }
+    }
+    :quit => {
+      @has_quit = @steps == @saved
+      "quit\n"
+    }
+    :rival_saves => {
+      (@file, @is_file_changed) = ([777], true)
+      write_file("p.json", sweeps_as_json(@file))
+      ""
+    }
+  }
+}
+
+fn sweeps_as_json(strains: [Int]) -> Text {
+  entries = List.filled_by(strains.size, index => """
+    \{"number": {index + 1}, "step": \{"kind": "frequency", "material": "gel",
+      "strain_ppm": {strains[index]}, "start_hz": 100, "end_hz": 0.1}}
+    """)
+  "\{\"steps\": [{entries.join(",")}]}"
+}
+
+fn listing(strains: [Int]) -> List<Text> {
+  if strains.is_empty() { return ["The protocol has no steps."] }
+  List.filled_by(
+    strains.size,
+    index => "{index + 1}. {frequency.replace("5000", "{strains[index]}")}",
+  )
+}
+
+test "a session agrees with a plain model of its steps and its file" (actions: Actions)
+    with scenarios {
+  in_lab(() => {
+    var model = Model {}
+    write_file("p.json", sweeps_as_json(model.file))
+    run = start_command(usual)
+    expect run.wait_for_exit(1s) is none
+    for action in actions {
+      run.type_text(model.apply(action))
+      expect (run.wait_for_exit(1s) is not none) == model.has_quit
+      expect saved_steps() == listing(model.file)
+      if model.has_quit { return }
+
+      shown = run.stdout().size
+      enter(run, "list")
+      expect run.stdout()[shown..] == lines(listing(model.steps))
+    }
+
+    run.close_input()
+    expect run.wait_for_exit(1s) is not none
+    expect run.stderr().contains(discarded) == (model.steps != model.saved)
+  })
+}
