@@ -113,6 +113,23 @@ test "steps are renumbered after a move and a deletion, and saved that way" with
   })
 }
 
+test "a misnumbered protocol isn't opened, and is left as it is" with scenarios {
+  in_lab(() => {
+    misnumbered = three_steps.replace(`"number": 2`, `"number": 4`)
+    write_file("p.json", misnumbered)
+    expect type_in("save!")
+      == CommandResult { exit_code: 2, stderr: "oscillate: p.json: step 2 is numbered 4\n" }
+    expect read_file("p.json") == misnumbered
+  })
+}
+
+test "help lists every command" with scenarios {
+  in_lab(() => {
+    listed = type_in("help").stdout.lines()[1..].map(line => Text(line.cut(' ').0))
+    expect listed == ["list", "regions", "insert", "edit", "move", "delete", "save", "quit", "help"]
+  })
+}
+
 test "a refused command changes nothing, and the session goes on" with scenarios {
   in_lab(() => {
     expect type_in("delete 4\nmove 1 0\nundo\nlist\nquit") == CommandResult {
@@ -371,6 +388,42 @@ test "a mistyped setting or an unmeasured material is rejected in the same way" 
       "rejected: no amplitude sweep has been measured for mud",
       question,
     ])
+  })
+}
+
+test "a rejection names the setting that's at fault" with scenarios {
+  in_lab(() => {
+    (draft, reason): (Text, Text) = each(
+      (gel_at(500) + "slowly", "expected name = value, but found: slowly"),
+      (gel_at(500) + "duration_s = 9", "this kind of step has no setting called duration_s"),
+      (gel_at(500) + "end_hz = 1", "end_hz is set twice"),
+      ("material = gel", "strain_ppm needs a value"),
+    )
+    will_type([draft])
+    expect type_in("edit 3\nn").stderr == lines(["rejected: {reason}", question])
+  })
+}
+
+test "each kind of step opens on its own settings, and a valid change needs no question"
+    with scenarios {
+  in_lab(() => {
+    (number, settings, was, now) = each(
+      (1, "temperature_c = 25\nduration_s = 60\n", "25", "37.5"),
+      (
+        2,
+        "material = gel\nfrequency_hz = 1\nstart_strain_ppm = 100\nend_strain_ppm = 100000\n",
+        "gel",
+        "mud",
+      ),
+      (3, gel_at(5000), "5000", "100"),
+    )
+    will_type([settings.replace(was, now)])
+    expect type_in("edit {number}\nsave").stderr == ""
+    expect (read_file("shown/1") else "").contains(settings)
+
+    var expected = copy three_listed
+    expected[number - 1] = three_listed[number - 1].replace(was, now)
+    expect saved_steps() == expected
   })
 }
 
