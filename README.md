@@ -60,25 +60,43 @@ the input ended with unsaved changes or a piped command failed, and otherwise 0.
 
 ## What's proved
 
+The proofs start from the CSV's rows, the drafts' settings and the commands as they were parsed, and
+stop at the bytes that are handed to the disk. They don't rule out a crash.
+
 - Given a material's points, its region runs from the lowest strain to the last one before the
   modulus first strays beyond the percentage. The comparison is exact and can't overflow.
+- Each material's region comes from all of its own rows and no others, and a material with no rows
+  has none. The regions are worked out once, from the file and the tolerance on the command line,
+  and every draft and every save is judged by them.
 - A well-formed frequency sweep is rejected exactly when its material has no region or its strain is
-  outside it, and in the second case the rejection holds that region. No rejected step is accepted
-  from the editor.
-- Inserting, replacing, moving and deleting put each step where it was asked for, and keep the others
-  and their order. They refuse only a number that's out of range.
+  outside it, and in the second case the rejection holds that region.
+- A step that's accepted is the one in your last draft, and is never a rejected one. You're never
+  asked about a valid draft, and the editor opens again only after a yes. A step is abandoned only if
+  you leave its settings unchanged at first, empty them, or decline when asked about that draft, or
+  if opening the editor or asking fails.
+- `insert`, `edit`, `move` and `delete` make just the change that was asked for, and keep the other
+  steps and their order. They're refused only for a number that's out of range, or if opening the
+  editor or asking fails. No other command changes the steps.
+- A command that fails, or a step that's abandoned, leaves the protocol as it was.
 - The JSON that a save writes holds just the protocol's steps, numbered 1 to n, and no frequency
-  sweep that's outside the regions loaded at the start. The regions are checked on every save, and
-  what's proved is that no save gets past that check. The program writes no other file, apart from
-  the one for the editor.
-- A command that fails, or a step that counts as abandoned, leaves the protocol as it was.
+  sweep that's outside its region. The regions are checked on every save, and what's proved is that
+  no save gets past that check. It goes to the protocol that you named, and the program writes no
+  other file, apart from the one for the editor.
+- Only `save` and `save!` write the protocol, and they succeed only if the write did. They fail only
+  for a rejected step, or if reading or replacing the file fails. `save` asks to replace only the
+  bytes that the program last read or wrote, and `save!` whatever it finds there.
+- A protocol opens with just the steps in its file. `quit` leaves only if the file had just the
+  current steps when the program last read or wrote it, and otherwise only `quit!` ends the commands
+  with exit code 0.
 
 ## What's only tested
 
-- Reading the CSV, a step's settings, a saved protocol and the commands, and passing on what was read.
-- All that's printed, including the list's numbers and a rejection's bounds.
-- Opening the editor, asking the question, and which of your actions count as abandoning a step.
-- That a save is all or nothing through a kill, a power cut or a failing disk, and that it doesn't
-  replace someone else's change.
-- A session on 100,000 points and 20,000 steps, against a separate model (test/large.py), and one at
-  a real terminal (test/terminal.py).
+- Parsing the CSV, a step's settings and the commands, and that a good CSV or protocol file is accepted.
+- All that's printed, including the list's numbers, the flags on its steps and a rejection's bounds.
+- Opening the editor, asking the question, and what Ctrl-C and Ctrl-D do there and at the prompt.
+- That a save is all or nothing through a kill, a power cut or a failing disk, and that someone
+  else's change is noticed. That's checked just before the write, so a change that another kind of
+  program makes in that instant can be missed.
+- Generated sessions against a plain model of the steps and the file, a session on 100,000 points and
+  20,000 steps against a separate model (test/large.py), and sessions at a real terminal
+  (test/terminal.py).
