@@ -71,9 +71,9 @@ stop at the bytes that are handed to the disk. They don't rule out a crash.
 - A well-formed frequency sweep is rejected exactly when its material has no region or its strain is
   outside it, and in the second case the rejection holds that region.
 - A step that's accepted is the one in your last draft, and is never a rejected one. You're never
-  asked about a valid draft, and the editor opens again only after a yes. A step is abandoned only if
-  you leave its settings unchanged at first, empty them, or decline when asked about that draft, or
-  if opening the editor or asking fails.
+  asked about a valid draft, and the editor opens again only after a yes. A step is abandoned only
+  if you leave its settings unchanged at first, empty them, or decline when asked about that draft,
+  or if opening the editor or asking fails.
 - `insert`, `edit`, `move` and `delete` make just the change that was asked for, and keep the other
   steps and their order. They're refused only for a number that's out of range, or if opening the
   editor or asking fails. No other command changes the steps.
@@ -91,12 +91,12 @@ stop at the bytes that are handed to the disk. They don't rule out a crash.
 
 ## What's only tested
 
-- Parsing the CSV, a step's settings and the commands, and that a good CSV or protocol file is accepted.
+- Parsing the CSV, a step's settings and the commands, and that a good CSV or protocol is accepted.
 - All that's printed, including the list's numbers, the flags on its steps and a rejection's bounds.
 - Opening the editor, asking the question, and what Ctrl-C and Ctrl-D do there and at the prompt.
 - That a save is all or nothing through a kill, a power cut or a failing disk, and that someone
   else's change is noticed. That's checked just before the write, so a change that another kind of
   program makes in that instant can be missed.
-- Generated sessions against a plain model of the steps and the file, a session on 100,000 points and
-  20,000 steps against a separate model (test/large.py), and sessions at a real terminal
+- Generated sessions against a plain model of the steps and the file, a session on 100,000 points
+  and 20,000 steps against a separate model (test/large.py), and sessions at a real terminal
   (test/terminal.py).

@@ -34,6 +34,13 @@ spec fn are_loaded(regions: Regions) -> Bool {
   last materials.read_regions returned loaded and identical(regions, loaded)
 }
 
+// The session is given only the commands that were typed, and nothing is saved unless one says so.
+claim before Session.run(_, typed) { last command.parse returned some(parsed) and parsed == typed }
+
+claim before ProtocolFile.save(_, _, _, overwrites) {
+  last command.parse returned some(parsed) and parsed == :save(overwrites)
+}
+
 // A save goes to the protocol that the command line names.
 claim before file_changes.Snapshot.replace_if_unchanged(_, path, _, _) {
   last cli.read<Options> returned options and path == options.protocol.path()
