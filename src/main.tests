@@ -540,6 +540,19 @@ test "Ctrl-C at the prompt doesn't lose unsaved changes" with scenarios {
   })
 }
 
+test "Ctrl-C cancels the part of a line that Ctrl-D has already sent" with scenarios {
+  in_lab(() => {
+    run = start_command(usual, has_terminal: true)
+    press(run, "move 1 3\r", "is now step 3")
+    run.type_text("delete 1")
+    expect run.wait_for_exit(1s) is none
+    run.signal(:int)
+    expect run.wait_for_exit(1s) is none
+    press(run, "\rsave\r", "Saved")
+    expect saved_steps() == ["1. {amplitude}", "2. {frequency}", "3. {conditioning}"]
+  })
+}
+
 test "a request to stop ends the program at the question too" with scenarios {
   in_lab(() => {
     will_type([gel_at(10_001)])

@@ -1,5 +1,6 @@
 #!/usr/bin/env python3
 """Uses the built program, $PROGRAM, at a real terminal, with an editor that reads from it too."""
+import json
 import os
 import pty
 import select
@@ -32,7 +33,10 @@ def press(keys, *expected):
         while text.encode() not in shown:
             if not select.select([terminal], [], [], 30)[0]:
                 sys.exit(f"after {keys!r}, expected {text!r}, but got {shown!r}")
-            shown += os.read(terminal, 4096)
+            try:
+                shown += os.read(terminal, 4096)
+            except OSError:
+                sys.exit(f"after {keys!r}, expected {text!r}, but the program ended")
         shown = shown.split(text.encode(), 1)[1]
 
 
@@ -77,3 +81,16 @@ for term, question in [("xterm", "[Y/n]"), ("dumb", "[y/n]")]:
         press("quit\r")
         assert os.waitstatus_to_exitcode(os.waitpid(child, 0)[1]) == 0
         assert '"strain_ppm": 500' in open("p.json").read()
+
+# Ctrl-C during a listing that's too long for the terminal to take at once keeps unsaved changes.
+hold = {"kind": "conditioning", "temperature_c": 25, "duration_s": 60}
+with open("p.json", "w") as protocol:
+    json.dump({"steps": [{"number": n, "step": hold} for n in range(1, 5001)]}, protocol)
+child, terminal = start("xterm")
+press("", "Opened 5,000 steps.", "> ")
+press("delete 1\r", "Deleted step 1", "> ")
+press("list\r", "1. conditioning")
+press("\x03", "> ")
+press("save\r", "Saved 4,999 steps.", "> ")
+press("quit\r")
+assert os.waitstatus_to_exitcode(os.waitpid(child, 0)[1]) == 0
