@@ -6,6 +6,7 @@ import pty
 import select
 import signal
 import sys
+import time
 
 with open("sweeps.csv", "w") as sweeps:
     sweeps.write("material,strain_ppm,storage_modulus_pa\ngel,100,1000\ngel,1000,950\ngel,5000,400\n")
@@ -15,14 +16,23 @@ printf 'material = gel\nstrain_ppm = %s\nstart_hz = 100\nend_hz = 0.1\n' "$strai
 """)
 
 
-def start(term):
+def start(term, editor="sh editor.sh"):
     """Returns the program's process id and its terminal."""
     child, terminal = pty.fork()
     if child == 0:
         signal.signal(signal.SIGINT, signal.SIG_DFL)  # A background job inherits an ignored one.
-        os.environ.update(VISUAL="sh editor.sh", TERM=term)
+        os.environ.update(VISUAL=editor, TERM=term)
         os.execv(os.environ["PROGRAM"], ["oscillate", "p.json", "sweeps.csv", "-t", "5"])
     return child, terminal
+
+
+def write_protocol(size):
+    steps = [
+        {"number": n, "step": {"kind": "conditioning", "temperature_c": 25, "duration_s": n}}
+        for n in range(1, size + 1)
+    ]
+    with open("p.json", "w") as protocol:
+        json.dump({"steps": steps}, protocol)
 
 
 def press(keys, *expected):
@@ -83,9 +93,7 @@ for term, question in [("xterm", "[Y/n]"), ("dumb", "[y/n]")]:
         assert '"strain_ppm": 500' in open("p.json").read()
 
 # Ctrl-C during a listing that's too long for the terminal to take at once keeps unsaved changes.
-hold = {"kind": "conditioning", "temperature_c": 25, "duration_s": 60}
-with open("p.json", "w") as protocol:
-    json.dump({"steps": [{"number": n, "step": hold} for n in range(1, 5001)]}, protocol)
+write_protocol(5000)
 child, terminal = start("xterm")
 press("", "Opened 5,000 steps.", "> ")
 press("delete 1\r", "Deleted step 1", "> ")
@@ -94,3 +102,29 @@ press("\x03", "> ")
 press("save\r", "Saved 4,999 steps.", "> ")
 press("quit\r")
 assert os.waitstatus_to_exitcode(os.waitpid(child, 0)[1]) == 0
+
+# Whatever command is running, Ctrl-C loses no change: neither an earlier one, nor the command's
+# own. Ctrl-S holds each command at its first print while the signal is sent, and Ctrl-Q lets it go.
+with open("quick.sh", "w") as editor:
+    editor.write(r"""printf 'temperature_c = 37\nduration_s = 1\n' > "$1" """)
+changes = ["insert conditioning", "edit 1", "move 1 2", "delete 1"]
+others = ["list", "regions", "save", "save!", "quit", "help", "oops"]
+for earlier, command in [("delete 3", c) for c in changes + others] + [("", c) for c in changes]:
+    saved = []
+    for is_interrupted in [False, True]:
+        write_protocol(3)
+        child, terminal = start("xterm", "sh quick.sh")
+        press("", "Opened 3 steps.", "> ")
+        press(f"{earlier}\r", "> ")
+        if is_interrupted:
+            press(f"\x13{command}\r")
+            time.sleep(0.5)
+            os.kill(child, signal.SIGINT)
+            press("\x11", "> ")
+        else:
+            press(f"{command}\r", "> ")
+        press("save\r", "Saved", "> ")
+        press("quit\r")
+        assert os.waitstatus_to_exitcode(os.waitpid(child, 0)[1]) == 0, (earlier, command)
+        saved.append(open("p.json").read())
+    assert saved[0] == saved[1], (earlier, command)
