@@ -43,6 +43,7 @@
 - Ctrl-C or Ctrl-D at a terminal's question drops the step, and so does the end of piped input.
 - While there are unsaved changes, Ctrl-C at the prompt only cancels the line, and it takes two
   Ctrl-Ds to leave. Closing the terminal loses them.
+- At a terminal, Ctrl-C doesn't stop a command that's running, such as `list` or `save`.
 - A save that the disk fails may still have replaced the file. So its changes count as unsaved until
   a save succeeds, even if they're undone, and that may take `save!`.
 - `save!` gives permission for that one save. If it fails, a plain `save` is still refused.

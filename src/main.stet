@@ -122,5 +122,7 @@ fn main() -> u8 {
     return io.report(2, "oscillate: {system.unquoted_line(e.message)}")
   }
 
-  run_commands(edit session) catch e { io.report(1, "oscillate: {e}") }
+  technician.ignoring_ctrl_c(() => run_commands(edit session)) catch e {
+    io.report(1, "oscillate: {e}")
+  }
 }

@@ -13,15 +13,51 @@ pub fn is_at_terminal() -> Bool { Terminal.is_terminal(:input) }
 // Returns none when the input has ended. It reads nothing ahead, since the editor shares the input.
 fn read_line() -> Text? { (try io.read_stdin_line(system.no_limit)).utf8_lossy() }
 
+// At a terminal, Ctrl-C would end the program and lose any unsaved changes. So inside `work` it's
+// ignored, except by the prompt, the question and the editor.
+pub fn ignoring_ctrl_c<R, E>(work: fn() -> R fails E) -> R {
+  if is_at_terminal() { sockets.ignore_signals([:int], work) } else { work() }
+}
+
 // At a terminal this shows a prompt, and Ctrl-C only cancels the line while there's work to lose.
 pub fn read_command(has_unsaved_changes: Bool) -> Text? {
   if not is_at_terminal() { return read_line() }
 
   _ = Stdout.flush()
   _ = Stderr.write("> ")
-  line = if has_unsaved_changes { sockets.ignore_signals([:int], read_line) } else { read_line() }
-  if line is none { io.print_error("") }  // Ctrl-D doesn't end the prompt's line.
+  line = read_typed_line(has_unsaved_changes)
+  if line is none { io.print_error("") }  // Neither Ctrl-C nor Ctrl-D ends the prompt's line.
   line
+}
+
+// This goes byte by byte, so that Ctrl-C cancels what Ctrl-D has already sent of a line, and
+// nothing that's typed after it.
+fn read_typed_line(has_unsaved_changes: Bool) -> Text? {
+  var line = List<u8>()
+  loop {
+    (typed, signal) = sockets.until_signal([:int], 5s, () => Stdin.read(1))
+    if signal is some(ctrl_c) {
+      if not has_unsaved_changes {
+        Signals.exit_with_signal(ctrl_c)
+        return none
+      }
+
+      line.clear()
+    }
+
+    match typed {
+      :ok(byte) => if byte == "\n".bytes { return line.utf8_lossy() } else { line.extend(byte) }
+      :closed => return if line.is_empty() { none } else { line.utf8_lossy() }
+      :canceled if signal is not none => {}
+      else => fail TerminalLost {}
+    }
+  }
+}
+
+pub data TerminalLost {}
+
+pub TerminalLost is Shown {
+  fn text(self) -> Text { "the terminal can't be read" }
 }
 
 const question = "Edit the step again? If not, it's dropped."
