@@ -391,6 +391,16 @@ test "a mistyped setting or an unmeasured material is rejected in the same way" 
   })
 }
 
+test "a byte-order mark inside the measurements doesn't hide the point that strays" with scenarios {
+  in_lab(() => {
+    // As when a second export is appended to the file.
+    write_file("sweeps.csv", sweeps + "\n\u{feff}gel,2000,900")
+    will_type([gel_at(10_000)])
+    expect type_in("insert frequency\nsave").exit_code == 2
+    expect read_file("p.json") == three_steps
+  })
+}
+
 test "a rejection names the setting that's at fault" with scenarios {
   in_lab(() => {
     (draft, reason): (Text, Text) = each(
