@@ -43,3 +43,35 @@ test "a bad cell is refused with its line and column, and is never rounded" {
   message = described(header + row)
   expect message.contains("line 2") and message.contains(column)
 }
+
+// The middle row is where the modulus strays, so without it the region would reach 30 ppm.
+fn expect_no_wider_region(name: Str, disguised: Str) {
+  for (usual, odd) in [(name, disguised), (disguised, name)] {
+    regions = read_regions(header + "{usual},10,100\n{odd},20,50\n{usual},30,100\n", 5) catch _ {
+      continue
+    }
+
+    expect regions.values() == [Region { low: 10, high: 10 }]
+  }
+}
+
+test "no character that can't be seen takes a row away from its material" {
+  (before, after) = each(("", "gel"), ("g", "el"), ("gel", ""), ("gel ", ""))
+  for code in 0..0x11_0000 {
+    if Char.of(u32(code)) is some(c) and unicode.is_default_ignorable(c) {
+      expect_no_wider_region("gel", "{before}{c}{after}")
+    }
+  }
+}
+
+test "nor does another way of writing the same letter or space" {
+  (name, disguised) = each(
+    ("\u{d6}l", "O\u{308}l"),
+    ("gel A", "gel\u{a0}A"),
+    ("5 \u{b5}m", "5 \u{3bc}m"),
+    ("5 \u{212b}", "5 \u{c5}"),
+    ("filler", "\u{fb01}ller"),
+    ("\u{d6}l", "O\u{200b}\u{308}l"),
+  )
+  expect_no_wider_region(name, disguised)
+}
