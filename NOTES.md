@@ -28,7 +28,8 @@
   isn't extended below the lowest measured strain, or towards the first point that strays.
 - A frequency sweep of a material with no measurements is rejected. An amplitude sweep may name any
   material, and a frequency sweep needs no amplitude sweep before it in the protocol.
-- Material names are compared exactly, including their case.
+- Material names are compared exactly, including their case. Measurements are refused if two names
+  differ only by invisible characters, or in Unicode's way of writing a letter, a digit or a space.
 - The measurements are read once, at the start. Their rows may be in any order, and other columns
   are ignored. One bad row, or a material whose first modulus isn't above 0, stops the start.
 - Strains and durations are whole numbers from 1, frequencies are above 0, and a temperature can't be

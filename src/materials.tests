@@ -29,6 +29,13 @@ test "a second point at one strain is refused" {
     == "line 4: gel already has a point at 10 ppm"
 }
 
+test "names that only look the same are refused, and ones that can be told apart aren't" {
+  expect described(header + "gel A,10,5\nwax,10,5\ngel\u{a0}A,20,5\n")
+    == "line 4: gel\u{a0}A looks like the name on line 2, but has other characters"
+  expect described(header + "gel,10,5\nGel,20,5\ng\u{e9}l,30,5\nw\u{200c}ax,40,5\n")
+    == "Gel: 20 to 20 ppm; gel: 10 to 10 ppm; g\u{e9}l: 30 to 30 ppm; w\u{200c}ax: 40 to 40 ppm"
+}
+
 test "a bad cell is refused with its line and column, and is never rounded" {
   (row, column) = each(
     ("gel,10.5,5", "strain_ppm"),
@@ -45,13 +52,9 @@ test "a bad cell is refused with its line and column, and is never rounded" {
 }
 
 // The middle row is where the modulus strays, so without it the region would reach 30 ppm.
-fn expect_no_wider_region(name: Str, disguised: Str) {
+fn expect_refused(name: Str, disguised: Str) {
   for (usual, odd) in [(name, disguised), (disguised, name)] {
-    regions = read_regions(header + "{usual},10,100\n{odd},20,50\n{usual},30,100\n", 5) catch _ {
-      continue
-    }
-
-    expect regions.values() == [Region { low: 10, high: 10 }]
+    expect read_regions(header + "{usual},10,100\n{odd},20,50\n{usual},30,100\n", 5) fails _
   }
 }
 
@@ -59,7 +62,7 @@ test "no character that can't be seen takes a row away from its material" {
   (before, after) = each(("", "gel"), ("g", "el"), ("gel", ""), ("gel ", ""))
   for code in 0..0x11_0000 {
     if Char.of(u32(code)) is some(c) and unicode.is_default_ignorable(c) {
-      expect_no_wider_region("gel", "{before}{c}{after}")
+      expect_refused("gel", "{before}{c}{after}")
     }
   }
 }
@@ -73,5 +76,5 @@ test "nor does another way of writing the same letter or space" {
     ("filler", "\u{fb01}ller"),
     ("\u{d6}l", "O\u{200b}\u{308}l"),
   )
-  expect_no_wider_region(name, disguised)
+  expect_refused(name, disguised)
 }
