@@ -477,6 +477,14 @@ test "a step is dropped if the input ends at the question" with scenarios {
   })
 }
 
+test "piped commands aren't swallowed by a question that they didn't expect" with scenarios {
+  in_lab(() => {
+    will_type([gel_at(10_001)])
+    expect type_in("edit 3\ndelete 1\nsave\nquit").exit_code == 1
+    expect read_file("p.json") == three_steps
+  })
+}
+
 test "the editor isn't opened for a step that can't be there, or if none is set" with scenarios {
   in_lab(() => {
     expect type_in("insert 5 frequency\nedit 4").stderr
