@@ -78,6 +78,12 @@ fn start(options: Options) -> Session {
 }
 
 fn run_line(edit session: Session, line: Str) -> Next {
+  // No command is skipped, and no failure is hidden.
+  claim if succeeds {
+    last command.parse(line) returned parsed
+      and if parsed is some(typed) { Session.run(_, typed) returned _ }
+  }
+
   session.run(command.parse(line) else return :carry_on)
 }
 
@@ -86,6 +92,13 @@ fn run_commands(edit session: Session) -> u8 {
   // It never reports success with changes unsaved, unless the technician typed quit!.
   claim if succeeds and result == 0 {
     session.is_on_disk() or last command.parse returned some(:quit(true))
+  }
+
+  // Nor if a piped line was read and wasn't carried out.
+  claim if succeeds and result == 0 and technician.is_at_terminal never returned true {
+    after technician.read_command(_) returned input {
+      if input is some(line) { run_line(_, line) returned _ }
+    }
   }
 
   var exit_code: u8 = 0

@@ -64,6 +64,13 @@ const question = "Edit the step again? If not, it's dropped."
 
 // Ctrl-C, Ctrl-D and the end of the input drop the step.
 pub fn wants_to_edit_again() -> Bool {
+  // No piped command is thrown away as a mistyped answer.
+  claim if succeeds and is_at_terminal never returned true {
+    every read_line returned input {
+      if input is some(line) { line.trim().lower_ascii() is "" | "y" | "yes" | "n" | "no" }
+    }
+  }
+
   if not is_at_terminal() { return ask_in_plain_lines() }
 
   terminal.prompt(screen => with screen_io.ScreenIo = screen {
