@@ -48,5 +48,6 @@
 - A save that the disk fails may still have replaced the file. So its changes count as unsaved until
   a save succeeds, even if they're undone, and that may take `save!`.
 - `save!` gives permission for that one save. If it fails, a plain `save` is still refused.
-- Piped commands carry on after one fails. Dropping a step isn't a failure.
+- Piped commands carry on after one fails. Dropping a step isn't a failure. But a piped line at the
+  question that isn't an answer or blank stops the program, with exit code 1. A terminal asks again.
 - A protocol file that's damaged, empty or not numbered 1 to n isn't opened, and is left as it is.

@@ -106,6 +106,10 @@ fn run_commands(edit session: Session) -> u8 {
     next = run_line(edit session, line) catch e {
       if e is screen_io.Interrupted(_) { return 1 }  // A signal is ending the program.
       io.print_error("error: {e}")
+      if e is technician.NotAnAnswer(_) {
+        return io.report(1, "oscillate: stopped there, and any unsaved changes were discarded")
+      }
+
       if not technician.is_at_terminal() { exit_code = 1 }  // Nobody may be reading the errors.
       continue
     }

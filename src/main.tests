@@ -364,7 +364,7 @@ test "a rejected sweep is opened again as it was typed, under the region's bound
     footer = "#: Linear regions:\n#: gel: 100 to 10000 ppm\n#: wax: 10 to 50 ppm\n"
     will_type([heading + "# mine\n" + gel_at(10_001) + footer, ":q", gel_at(10_000)])
     changed = frequency.replace("5000", "10000")
-    expect type_in("edit 3\nperhaps\ny\nYes\nsave") == CommandResult {
+    expect type_in("edit 3\n\ny\nYes\nsave") == CommandResult {
       stdout: lines(["Opened 3 steps.", "Changed step 3: {changed}", "Saved 3 steps."]),
       stderr: lines(["rejected: {too_high}", question, question, "rejected: {too_high}", question]),
     }
@@ -480,7 +480,17 @@ test "a step is dropped if the input ends at the question" with scenarios {
 test "piped commands aren't swallowed by a question that they didn't expect" with scenarios {
   in_lab(() => {
     will_type([gel_at(10_001)])
-    expect type_in("edit 3\ndelete 1\nsave\nquit").exit_code == 1
+    expect type_in("edit 3\ndelete 1\n{each("", "n\n")}delete 2\nsave\nquit") == CommandResult {
+      exit_code: 1,
+      stdout: "Opened 3 steps.\n",
+      stderr: lines([
+        "rejected: {too_high}",
+        question,
+        "error: expected y or n, but found: delete 1",
+        "oscillate: stopped there, and any unsaved changes were discarded",
+      ]),
+    }
+
     expect read_file("p.json") == three_steps
   })
 }
@@ -522,6 +532,7 @@ test "a dumb terminal is asked in plain lines" with scenarios {
     will_type([gel_at(10_001)])
     run = start_command("TERM=dumb {usual}", has_terminal: true)
     press(run, "edit 3\r", question)
+    press(run, "perhaps\r", question)
     press(run, "n\r", "The protocol is unchanged.")
     run.type_text("quit\r")
     expect run.wait_for_exit(5s) == 0

@@ -96,9 +96,18 @@ fn ask_in_plain_lines() -> Bool {
     match answer.trim().lower_ascii() {
       "y" | "yes" => return true
       "n" | "no" => return false
-      else => {}
+      "" => {}
+      else => if not is_at_terminal() { fail NotAnAnswer { line: answer } }
     }
   }
+}
+
+// The piped input didn't expect the question, so its later commands count on a step that was
+// rejected.
+pub data NotAnAnswer { line: Text }
+
+pub NotAnAnswer is Shown {
+  fn text(self) -> Text { "expected y or n, but found: {@line}" }
 }
 
 pub type EditorProblem = not_set | failed(ExitStatus) | draft_left(ExitStatus, path: Text)
