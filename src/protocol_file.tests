@@ -1,6 +1,8 @@
 import io
 import system { FakeDisk }
+import ./region { Region }
 import ./samples
+import ./step { Step }
 
 with Fs, Disk, FileInfo, FileControl = FakeDisk.new()
 
@@ -23,6 +25,17 @@ test "a saved protocol reads back" {
   expect load() is none
   save(good)
   expect load() == good
+}
+
+test "any step that's saved reads back exactly" (step: Step) {
+  var regions = Regions()
+  if step is :frequency(sweep) {
+    regions[sweep.material] = Region { low: sweep.strain_ppm, high: sweep.strain_ppm }
+  }
+
+  var file = ProtocolFile.open("p.json")
+  file.save(Protocol { steps: [step] }, regions, overwrites: false)
+  expect load() == Protocol { steps: [step] }
 }
 
 test "a protocol with a sweep outside its region isn't saved" {
