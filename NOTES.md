@@ -10,6 +10,17 @@
   step, since an abandoned step has to leave the protocol as it was.
 - **What if a material was measured twice at one strain?** Then "the first point" and "the run" may
   have no single meaning, so the data is refused, with the line.
+- **Should a save read the measurements again?** Here it doesn't. If the lab adds a point that
+  narrows a region during a session, a sweep outside the new region is saved, and is only flagged at
+  the next start. Reading them again would stop that, but a half-written CSV would hold up a save.
+- **Are `gel` and `Gel` one material?** Here they're two. So a slip in one row's name takes that row
+  from its material, and if that's where the modulus strays, the region is too wide, with no
+  warning. The alternative is to refuse names that differ only in case.
+- **Should piped commands stop at the first failure?** Here they carry on. After an `insert` whose
+  editor fails, a later `delete 2` and `save` remove another step than was meant, with exit code 1.
+- **Should unsaved changes be rescued?** Here closing the terminal loses them, and there's no way to
+  save elsewhere if the protocol's folder turns out to be missing or read-only. The alternatives are
+  a recovery file and a `save FILE` command.
 
 ## Rules that must always hold
 1. A material's linear region is the longest run of points, from its lowest strain, whose modulus
@@ -31,7 +42,8 @@
 - Material names are compared exactly, including their case. Measurements are refused if two names
   differ only by invisible characters, or in Unicode's way of writing a letter, a digit or a space.
 - The measurements are read once, at the start. Their rows may be in any order, and other columns
-  are ignored. One bad row, or a material whose first modulus isn't above 0, stops the start.
+  are ignored. One bad row, two columns with one name, text that isn't UTF-8, or a material whose
+  first modulus isn't above 0, stops the start.
 - Strains and durations are whole numbers from 1, frequencies are above 0, and a temperature can't be
   below absolute zero. A sweep may run up or down.
 - A number with too many decimal places is refused: 6 are kept for a modulus or a frequency, 4 for
@@ -40,6 +52,7 @@
   opened again as it was typed.
 - In a step's settings, a line that starts with # is a comment, and isn't saved. Editing a step can't
   change its kind.
+- A step's settings are read as UTF-8, and an invalid byte becomes the character U+FFFD.
 - An editor that fails abandons the step. If it had saved a draft, the message says where that is.
 - Ctrl-C or Ctrl-D at a terminal's question drops the step, and so does the end of piped input.
 - While there are unsaved changes, Ctrl-C at the prompt only cancels the line, and it takes two

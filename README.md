@@ -56,7 +56,8 @@ To abandon a step, leave the editor without changing its settings, delete every 
 when it's rejected.
 
 Commands and answers may also be piped in. The exit code is 2 if the program couldn't start, 1 if
-the input ended with unsaved changes or a piped command failed, and otherwise 0.
+the input ended with unsaved changes, a piped command failed or one came in place of an answer, and
+otherwise 0.
 
 ## What's proved
 
@@ -65,9 +66,9 @@ stop at the bytes that are handed to the disk. They don't rule out a crash.
 
 - Given a material's points, its region runs from the lowest strain to the last one before the
   modulus first strays beyond the percentage. The comparison is exact and can't overflow.
-- Each material's region comes from all of its own rows and no others, and a material with no rows
-  has none. The regions are worked out once, from the file and the tolerance on the command line,
-  and every draft and every save is judged by them.
+- Each material's region comes from all the rows with exactly its name and no others, and a material
+  with no rows has none. The regions are worked out once, at the start, from the file and the
+  tolerance on the command line, and every draft and every save is judged by them.
 - A well-formed frequency sweep is rejected exactly when its material has no region or its strain is
   outside it, and in the second case the rejection holds that region.
 - A step that's accepted is the one in your last draft, and is never a rejected one. You're never
@@ -84,16 +85,20 @@ stop at the bytes that are handed to the disk. They don't rule out a crash.
   other file, apart from the one for the editor.
 - Only `save` and `save!` write the protocol, and they succeed only if the write did. They fail only
   for a rejected step, or if reading or replacing the file fails. `save` asks to replace only the
-  bytes that the program last read or wrote, and `save!` whatever it finds there.
+  bytes that were opened or last successfully saved, and `save!` whatever it finds there.
 - A protocol opens with just the steps in its file. `quit` leaves only if the file had just the
-  current steps when the program last read or wrote it, and otherwise only `quit!` ends the commands
-  with exit code 0.
+  current steps when it was opened or last successfully saved, and otherwise only `quit!` ends the
+  commands with exit code 0.
+- If piped input ends with exit code 0, each command that was read was carried out, and none was
+  thrown away at the question.
 
 ## What's only tested
 
 - Parsing the CSV, a step's settings and the commands, and that a good CSV or protocol is accepted.
+- That measurements are refused if two materials' names only look the same.
 - All that's printed, including the list's numbers, the flags on its steps and a rejection's bounds.
-- Opening the editor, asking the question, and what Ctrl-C and Ctrl-D do there and at the prompt.
+- Opening the editor, asking the question, and what Ctrl-C and Ctrl-D do.
+- That `quit` is refused after a save that failed but may have replaced the file.
 - That a save is all or nothing through a kill, a power cut or a failing disk, and that someone
   else's change is noticed. That's checked just before the write, so a change that another kind of
   program makes in that instant can be missed.
