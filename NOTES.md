@@ -3,13 +3,6 @@
 ## Open questions about the spec
 - **Who states the percentage?** The spec doesn't say. Here it's `--tolerance`, which has no default
   and applies to every material. The protocol doesn't record it.
-- **What if a region changes after a protocol was saved?** New measurements or another tolerance can
-  leave an old frequency sweep outside its region. Here the protocol still opens, those steps are
-  flagged, and it can't be saved again until each one has been corrected or deleted.
-- **What does dropping an existing step's rejected edit do?** Here it drops the edit and keeps the
-  step, since an abandoned step has to leave the protocol as it was.
-- **What if a material was measured twice at one strain?** Then "the first point" and "the run" may
-  have no single meaning, so the data is refused, with the line.
 - **Should a save read the measurements again?** Here it doesn't. If the lab adds a point that
   narrows a region during a session, a sweep outside the new region is saved, and is only flagged at
   the next start. Reading them again would stop that, but a half-written CSV would hold up a save.
@@ -18,9 +11,6 @@
   warning. The alternative is to refuse names that differ only in case.
 - **Should piped commands stop at the first failure?** Here they carry on. After an `insert` whose
   editor fails, a later `delete 2` and `save` remove another step than was meant, with exit code 1.
-- **Should unsaved changes be rescued?** Here closing the terminal loses them, and there's no way to
-  save elsewhere if the protocol's folder turns out to be missing or read-only. The alternatives are
-  a recovery file and a `save FILE` command.
 
 ## Rules that must always hold
 1. A material's linear region is the longest run of points, from its lowest strain, whose modulus
@@ -44,12 +34,16 @@
 - The measurements are read once, at the start. Their rows may be in any order, and other columns
   are ignored. One bad row, two columns with one name, text that isn't UTF-8, or a material whose
   first modulus isn't above 0, stops the start.
+- Two points of one material at one strain are refused, with the line.
+- A protocol whose frequency sweep is now outside its region still opens. Such steps are flagged, and
+  it can't be saved until each one has been corrected or deleted.
 - Strains and durations are whole numbers from 1, frequencies are above 0, and a temperature can't be
   below absolute zero. A sweep may run up or down.
 - A number with too many decimal places is refused: 6 are kept for a modulus or a frequency, 4 for
   the tolerance and 2 for a temperature.
 - A mistyped setting is rejected with the same question as a strain outside its region. The step is
   opened again as it was typed.
+- Dropping an existing step's rejected edit keeps the old step.
 - In a step's settings, a line that starts with # is a comment, and isn't saved. Editing a step can't
   change its kind.
 - A step's settings are read as UTF-8, and an invalid byte becomes the character U+FFFD.
@@ -57,9 +51,13 @@
 - Ctrl-C or Ctrl-D at a terminal's question drops the step, and so does the end of piped input.
 - While there are unsaved changes, Ctrl-C at the prompt only cancels the line, and it takes two
   Ctrl-Ds to leave. Closing the terminal loses them.
+- There's no recovery file, and no way to save elsewhere, even if the protocol's folder is missing or
+  read-only.
 - At a terminal, Ctrl-C doesn't stop a command that's running, such as `list` or `save`.
 - A save that the disk fails may still have replaced the file. So its changes count as unsaved until
   a save succeeds, even if they're undone, and that may take `save!`.
+- Someone else's change is looked for just before the write. The owner accepts that one which another
+  kind of program makes in that instant can be missed, as an exception to rule 6.
 - `save!` gives permission for that one save. If it fails, a plain `save` is still refused.
 - Piped commands carry on after one fails. Dropping a step isn't a failure. But a piped line at the
   question that isn't an answer or blank stops the program, with exit code 1. A terminal asks again.
