@@ -146,6 +146,7 @@ test "a refused command changes nothing, and the session goes on" with scenarios
 
 const unsaved = "error: there are unsaved changes; type save, or quit! to discard them"
 const discarded = "oscillate: the input ended, and unsaved changes were discarded"
+const stopped = "oscillate: stopped there, and any unsaved changes were discarded"
 
 const file_changed =
   "error: not saved: the file has changed since it was read; type save! to replace it"
@@ -487,8 +488,25 @@ test "piped commands aren't swallowed by a question that they didn't expect" wit
         "rejected: {too_high}",
         question,
         "error: expected y or n, but found: delete 1",
-        "oscillate: stopped there, and any unsaved changes were discarded",
+        stopped,
       ]),
+    }
+
+    expect read_file("p.json") == three_steps
+  })
+}
+
+test "a script doesn't delete the wrong step after a move or an insertion fails" with scenarios {
+  in_lab(() => {
+    will_type([":cq"])
+    (command, error): (Text, Text) = each(
+      ("move 4 1", "error: 4 isn't a step number from 1 to 3"),
+      ("insert 1 frequency", "error: the editor exited with code 1, so the protocol is unchanged"),
+    )
+    expect type_in("{command}\ndelete 2\nsave\nquit\n") == CommandResult {
+      exit_code: 1,
+      stdout: "Opened 3 steps.\n",
+      stderr: lines([error, stopped]),
     }
 
     expect read_file("p.json") == three_steps
