@@ -41,6 +41,12 @@ claim before ProtocolFile.save(_, _, _, overwrites) {
   last command.parse returned some(parsed) and parsed == :save(overwrites)
 }
 
+// Except at a terminal, no command is run after one has failed or wasn't understood.
+claim before Session.run(_, _) {
+  technician.is_at_terminal returned true
+    or (Session.run never failed and command.parse never failed)
+}
+
 // A save goes to the protocol that the command line names.
 claim before file_changes.Snapshot.replace_if_unchanged(_, path, _, _) {
   last cli.read<Options> returned options and path == options.protocol.path()
