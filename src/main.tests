@@ -130,17 +130,37 @@ test "help lists every command" with scenarios {
   })
 }
 
-test "a refused command changes nothing, and the session goes on" with scenarios {
+// Only at a terminal does a session go on after a failure. A dumb one asks in plain lines.
+fn start_at_terminal() -> HostProcess {
+  run = start_command("TERM=dumb {usual}", has_terminal: true)
+  expect run.wait_for_exit(1s) is none
+  run
+}
+
+// Types the commands, and lets the program carry them out. Returns what they printed, without the
+// prompts.
+fn enter(run: HostProcess, commands: Str) -> Text {
+  shown = run.terminal_output().size
+  run.type_text("{commands}\n")
+  _ = run.wait_for_exit(1s)
+  run.terminal_output()[shown..].replace("\r\n", "\n").replace("> ", "")
+}
+
+fn expect_quit(run: HostProcess) {
+  expect enter(run, "quit") == ""
+  expect run.exit_code() == 0
+}
+
+test "a refused command changes nothing, and a terminal's session goes on" with scenarios {
   in_lab(() => {
-    expect type_in("delete 4\nmove 1 0\nundo\nlist\nquit") == CommandResult {
-      exit_code: 1,
-      stdout: lines(["Opened 3 steps.", "1. {conditioning}", "2. {amplitude}", "3. {frequency}"]),
-      stderr: lines([
-        "error: 4 isn't a step number from 1 to 3",
-        "error: 0 isn't a step number from 1 to 3",
-        "error: that isn't a command; type help for the list",
-      ]),
-    }
+    run = start_at_terminal()
+    expect enter(run, "delete 4\nmove 1 0\nundo") == lines([
+      "error: 4 isn't a step number from 1 to 3",
+      "error: 0 isn't a step number from 1 to 3",
+      "error: that isn't a command; type help for the list",
+    ])
+    expect enter(run, "list") == lines(three_listed)
+    expect_quit(run)
   })
 }
 
@@ -153,11 +173,12 @@ const file_changed =
 
 test "unsaved changes are never discarded silently" with scenarios {
   in_lab(() => {
-    will_type([gel_at(500), gel_at(500)])
+    will_type([gel_at(500), gel_at(500), gel_at(500)])
     change = each("delete 1", "move 1 2", "edit 3", "insert frequency")
-    ended = type_in("{change}\nquit")
+    expect enter(start_at_terminal(), "{change}\nquit").ends_with(lines([unsaved]))
+    ended = type_in(change)
     expect ended.exit_code == 1
-    expect ended.stderr == lines([unsaved, discarded])
+    expect ended.stderr == lines([discarded])
     expect type_in("{change}\nquit!").exit_code == 0
     expect read_file("p.json") == three_steps
   })
@@ -170,15 +191,12 @@ test "a change that has been undone needs no save" with scenarios {
 test "after a save that's refused, the changes are still unsaved" with scenarios {
   in_lab(() => {
     write_file("sweeps.csv", sweeps + "\ngel,2000,900")
-    expect type_in("delete 1\n{each("save", "save!")}\nquit").stderr
-      .ends_with(lines([unsaved, discarded]))
+    run = start_at_terminal()
+    expect enter(run, "delete 1\n{each("save", "save!")}\nquit").ends_with(lines([unsaved]))
+    run.close_input()
+    expect run.wait_for_exit(1m) == 1
+    expect run.stderr().ends_with(lines([discarded]))
   })
-}
-
-// Types the commands, and lets the program carry them out.
-fn enter(run: HostProcess, commands: Str) {
-  run.type_text("{commands}\n")
-  expect run.wait_for_exit(1s) is none
 }
 
 fn set_free_space(bytes: Int) { main_host().edit_disk(disk => disk.free_bytes = bytes) }
@@ -188,43 +206,43 @@ const disk_full = "error: the save failed: p.json: the disk is full"
 test "after a save that fails, the changes are still unsaved, and can be saved later"
     with scenarios {
   in_lab(() => {
-    run = start_command(usual)
+    run = start_at_terminal()
+    _ = enter(run, "delete 3")
     set_free_space(0)
-    enter(run, "delete 3\n{each("save", "save!")}\nquit")
+    expect enter(run, "{each("save", "save!")}\nquit") == lines([disk_full, unsaved])
     expect read_file("p.json") == three_steps
 
     set_free_space(1_000_000)
-    run.type_text("save\nquit\n")
-    expect run.wait_for_exit(1m) == 1
-    expect run.stderr() == lines([disk_full, unsaved])
+    expect enter(run, "save") == "Saved 2 steps.\n"
+    expect_quit(run)
     expect saved_steps() == three_listed[..2]
   })
 }
 
 test "a save that fails with nothing to lose doesn't hold up quit" with scenarios {
   in_lab(() => {
+    run = start_at_terminal()
     set_free_space(0)
-    expect type_in("save\nquit").stderr == lines([disk_full])
+    expect enter(run, "save") == lines([disk_full])
+    expect_quit(run)
   })
 }
 
 test "after a save that may have been written, undoing the change still needs a save"
     with scenarios {
   in_lab(() => {
-    run = start_command(usual)
-    enter(run, "move 1 3")
+    run = start_at_terminal()
+    _ = enter(run, "move 1 3")
 
     // The new file is synced and put in place, but its folder can't be synced.
     main_host().edit_disk(disk => disk.syncs_before_failure = 1)
-    enter(run, "save")
+    expect enter(run, "save").starts_with("error: the save failed")
     main_host().edit_disk(disk => disk.syncs_before_failure = none)
-    expect run.stderr().starts_with("error: the save failed")
     expect saved_steps() == ["1. {amplitude}", "2. {frequency}", "3. {conditioning}"]
 
-    enter(run, "move 3 1\nquit")
-    expect run.stderr().ends_with(lines([unsaved]))
-    run.type_text("save!\nquit\n")
-    expect run.wait_for_exit(1m) == 1
+    expect enter(run, "move 3 1\nquit").ends_with(lines([unsaved]))
+    expect enter(run, "save!") == "Saved 3 steps.\n"
+    expect_quit(run)
     expect saved_steps() == three_listed
   })
 }
@@ -246,30 +264,28 @@ test "a protocol with no steps is saved like any other" with scenarios {
 
 test "save! replaces someone else's change, and save doesn't" with scenarios {
   in_lab(() => {
-    run = start_command(usual)
-    enter(run, "delete 3")
+    run = start_at_terminal()
+    _ = enter(run, "delete 3")
     expect type_in("delete 1\nsave").exit_code == 0
-    enter(run, "save\nsave\nquit")
+    expect enter(run, "save\nsave\nquit") == lines([file_changed, file_changed, unsaved])
     expect saved_steps() == ["1. {amplitude}", "2. {frequency}"]
 
-    run.type_text("save!\nquit\n")
-    expect run.wait_for_exit(1m) == 1
-    expect run.stderr() == lines([file_changed, file_changed, unsaved])
+    expect enter(run, "save!") == "Saved 2 steps.\n"
+    expect_quit(run)
     expect saved_steps() == three_listed[..2]
   })
 }
 
 test "a save! that fails doesn't let a later save replace someone else's change" with scenarios {
   in_lab(() => {
-    run = start_command(usual)
-    enter(run, "delete 3")
+    run = start_at_terminal()
+    _ = enter(run, "delete 3")
     expect type_in("delete 1\nsave").exit_code == 0
     set_free_space(0)
-    enter(run, "save!")
+    expect enter(run, "save!") == lines([disk_full])
 
     set_free_space(1_000_000)
-    enter(run, "save")
-    expect run.stderr() == lines([disk_full, file_changed])
+    expect enter(run, "save") == lines([file_changed])
     expect saved_steps() == ["1. {amplitude}", "2. {frequency}"]
   })
 }
@@ -460,10 +476,20 @@ test "however a step is abandoned, the protocol is as it was" (way: Abandonment,
 
     will_type(drafts)
 
-    result = type_in("{if is_new { "insert 1 frequency" } else { "edit 3" }}\n{answers}list\nquit")
-    expect result.exit_code == exit_code
-    expect result.stdout.ends_with(lines(three_listed))
-    expect result.stderr.contains("your draft is in") == (way is :editor_failed_after_saving)
+    typed = "{if is_new { "insert 1 frequency" } else { "edit 3" }}\n{answers}list"
+    if each(true, false) {
+      run = start_at_terminal()
+      shown = enter(run, typed)
+      expect shown.ends_with(lines(three_listed))
+      expect shown.contains("your draft is in") == (way is :editor_failed_after_saving)
+      expect_quit(run)
+    } else {
+      result = type_in("{typed}\nquit")
+      expect result.exit_code == exit_code
+      if exit_code == 0 { expect result.stdout.ends_with(lines(three_listed)) }
+      expect result.stderr.contains("your draft is in") == (way is :editor_failed_after_saving)
+    }
+
     expect read_file("p.json") == three_steps
   })
 }
@@ -515,7 +541,7 @@ test "a script doesn't delete the wrong step after a move or an insertion fails"
 
 test "the editor isn't opened for a step that can't be there, or if none is set" with scenarios {
   in_lab(() => {
-    expect type_in("insert 5 frequency\nedit 4").stderr
+    expect enter(start_at_terminal(), "insert 5 frequency\nedit 4")
       == "error: 5 isn't a step number from 1 to 4\nerror: 4 isn't a step number from 1 to 3\n"
     expect run_command("EDITOR= {usual}", input: "edit 1").stderr
       == "error: set VISUAL or EDITOR to your editor's command, and start again\n"
@@ -718,17 +744,14 @@ test "a session agrees with a plain model of its steps and its file" (actions: A
   in_lab(() => {
     var model = Model {}
     write_file("p.json", sweeps_as_json(model.file))
-    run = start_command(usual)
-    expect run.wait_for_exit(1s) is none
+    run = start_at_terminal()
     for action in actions {
       run.type_text(model.apply(action))
       expect (run.wait_for_exit(1s) is not none) == model.has_quit
       expect saved_steps() == listing(model.file)
       if model.has_quit { return }
 
-      shown = run.stdout().size
-      enter(run, "list")
-      expect run.stdout()[shown..] == lines(listing(model.steps))
+      expect enter(run, "list") == lines(listing(model.steps))
     }
 
     run.close_input()
