@@ -9,8 +9,6 @@
 - **Are `gel` and `Gel` one material?** Here they're two. So a slip in one row's name takes that row
   from its material, and if that's where the modulus strays, the region is too wide, with no
   warning. The alternative is to refuse names that differ only in case.
-- **Should piped commands stop at the first failure?** Here they carry on. After an `insert` whose
-  editor fails, a later `delete 2` and `save` remove another step than was meant, with exit code 1.
 
 ## Rules that must always hold
 1. A material's linear region is the longest run of points, from its lowest strain, whose modulus
@@ -23,6 +21,7 @@
 5. A step that I abandon leaves the protocol as it was.
 6. A save never leaves half a protocol, and never replaces someone else's change unless I say so.
 7. `quit` leaves only if my changes have been saved, and a save that's reported was written.
+8. After a piped command fails, no later one is run.
 
 ## Other rules
 - Both bounds belong to a region, and a modulus at exactly the percentage is within it. The region
@@ -59,6 +58,7 @@
 - Someone else's change is looked for just before the write. The owner accepts that one which another
   kind of program makes in that instant can be missed, as an exception to rule 6.
 - `save!` gives permission for that one save. If it fails, a plain `save` is still refused.
-- Piped commands carry on after one fails. Dropping a step isn't a failure. But a piped line at the
-  question that isn't an answer or blank stops the program, with exit code 1. A terminal asks again.
+- A step that's dropped or abandoned isn't a failure, unless its editor failed. A `quit` that's
+  refused is one, and so is a piped line at the question that isn't an answer or blank. A terminal
+  asks again.
 - A protocol file that's damaged, empty or not numbered 1 to n isn't opened, and is left as it is.

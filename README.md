@@ -55,9 +55,9 @@ That strain is too high, so answer y and change it to 5000:
 To abandon a step, leave the editor without changing its settings, delete every line, or answer n
 when it's rejected.
 
-Commands and answers may also be piped in. The exit code is 2 if the program couldn't start, 1 if
-the input ended with unsaved changes, a piped command failed or one came in place of an answer, and
-otherwise 0.
+Commands and answers may also be piped in. They stop at the first command that fails, isn't
+understood or comes in place of an answer, and earlier saves stand. The exit code is 2 if the program
+couldn't start, 1 if piped input was stopped or the input ended with unsaved changes, and otherwise 0.
 
 ## What's proved
 
@@ -89,6 +89,7 @@ stop at the bytes that are handed to the disk. They don't rule out a crash.
 - A protocol opens with just the steps in its file. `quit` leaves only if the file had just the
   current steps when it was opened or last successfully saved, and otherwise only `quit!` ends the
   commands with exit code 0.
+- After a piped command fails or isn't understood, no later one is run.
 - If piped input ends with exit code 0, each command that was read was carried out, and none was
   thrown away at the question.
 

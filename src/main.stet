@@ -107,27 +107,24 @@ fn run_commands(edit session: Session) -> u8 {
     }
   }
 
-  var exit_code: u8 = 0
   while next_line(session) is some(line) {
     next = run_line(edit session, line) catch e {
       if e is screen_io.Interrupted(_) { return 1 }  // A signal is ending the program.
       io.print_error("error: {e}")
-      if e is technician.NotAnAnswer(_) {
-        return io.report(1, "oscillate: stopped there, and any unsaved changes were discarded")
-      }
+      if technician.is_at_terminal() { continue }
 
-      if not technician.is_at_terminal() { exit_code = 1 }  // Nobody may be reading the errors.
-      continue
+      // A script's later commands count on this one.
+      return io.report(1, "oscillate: stopped there, and any unsaved changes were discarded")
     }
 
-    if next is :quit { return exit_code }
+    if next is :quit { return 0 }
   }
 
   if session.has_unsaved_changes() {
     return io.report(1, "oscillate: the input ended, and unsaved changes were discarded")
   }
 
-  exit_code
+  0
 }
 
 // At a terminal, it takes a second Ctrl-D to discard unsaved changes.

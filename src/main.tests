@@ -253,7 +253,7 @@ test "a protocol with no steps is saved like any other" with scenarios {
     expect type_in("list\ndelete 1") == CommandResult {
       exit_code: 1,
       stdout: "Opened 0 steps.\nThe protocol has no steps.\n",
-      stderr: "error: the protocol has no steps\n",
+      stderr: lines(["error: the protocol has no steps", stopped]),
     }
 
     remove_file("p.json")
@@ -296,7 +296,9 @@ test "a sweep whose region has shrunk is flagged, and has to go before a save" w
     reason = "5000 ppm is outside the linear region of gel, 100 to 1000 ppm"
     refused = type_in("delete 1\nlist\n{each("save", "save!")}\nquit!")
     expect refused.stdout.ends_with("2. {frequency} [rejected: {reason}]\n")
-    expect refused.stderr == "warning: step 3: {reason}\nerror: not saved: step 2: {reason}\n"
+    expect refused.stderr
+      == lines(["warning: step 3: {reason}", "error: not saved: step 2: {reason}", stopped])
+    expect refused.exit_code == 1
     expect read_file("p.json") == three_steps
 
     expect type_in("delete 3\nsave").exit_code == 0
@@ -320,7 +322,7 @@ test "of two technicians who save at once, one is told, and no change is mixed i
       (first, [conditioning, amplitude])
     }
 
-    expect loser.stderr() == lines([file_changed])
+    expect loser.stderr() == lines([file_changed, stopped])
     expect saved_steps() == ["1. {kept[0]}", "2. {kept[1]}"]
   })
 }
@@ -486,7 +488,7 @@ test "however a step is abandoned, the protocol is as it was" (way: Abandonment,
     } else {
       result = type_in("{typed}\nquit")
       expect result.exit_code == exit_code
-      if exit_code == 0 { expect result.stdout.ends_with(lines(three_listed)) }
+      expect result.stdout.ends_with(lines(three_listed)) == (exit_code == 0)
       expect result.stderr.contains("your draft is in") == (way is :editor_failed_after_saving)
     }
 
@@ -539,12 +541,37 @@ test "a script doesn't delete the wrong step after a move or an insertion fails"
   })
 }
 
+test "piped input stops at any kind of failure, and an earlier save stands" with scenarios {
+  in_lab(() => {
+    (command, error): (Text, Text) = each(
+      ("lsit", "error: that isn't a command; type help for the list"),
+      ("insert 4 frequency", "error: 4 isn't a step number from 1 to 3"),
+      ("edit 3", "error: 3 isn't a step number from 1 to 2"),
+      ("move 1 0", "error: 0 isn't a step number from 1 to 2"),
+      ("delete 3", "error: 3 isn't a step number from 1 to 2"),
+      ("quit", unsaved),
+      ("save", disk_full),
+      ("save!", disk_full),
+    )
+    run = start_command(usual)
+    run.type_text("delete 3\nsave\nmove 1 2\n")
+    expect run.wait_for_exit(1s) is none
+    if error == disk_full { set_free_space(0) }
+
+    run.type_text("{command}\ndelete 1\nsave\n")
+    expect run.wait_for_exit(1m) == 1
+    expect run.stdout().ends_with("Saved 2 steps.\nStep 1 is now step 2.\n")
+    expect run.stderr() == lines([error, stopped])
+    expect saved_steps() == three_listed[..2]
+  })
+}
+
 test "the editor isn't opened for a step that can't be there, or if none is set" with scenarios {
   in_lab(() => {
     expect enter(start_at_terminal(), "insert 5 frequency\nedit 4")
       == "error: 5 isn't a step number from 1 to 4\nerror: 4 isn't a step number from 1 to 3\n"
     expect run_command("EDITOR= {usual}", input: "edit 1").stderr
-      == "error: set VISUAL or EDITOR to your editor's command, and start again\n"
+      == lines(["error: set VISUAL or EDITOR to your editor's command, and start again", stopped])
     expect read_file("shown/1") is none
   })
 }
