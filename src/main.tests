@@ -420,6 +420,20 @@ test "a byte-order mark inside the measurements doesn't hide the point that stra
   })
 }
 
+test "a capital letter in the measurements doesn't hide the point that strays" with scenarios {
+  in_lab(() => {
+    (rows, name): (Text, Text) = each(
+      ("gel,100,1000\ngel,1000,990\nGel,5000,800\ngel,10000,950\n", "Gel"),
+      ("Öl,100,20\nwax,100,5000\nöl,1000,12\nÖl,10000,19.5\n", "öl"),
+    )
+    write_file("sweeps.csv", "material,strain_ppm,storage_modulus_pa\n" + rows)
+    expect type_in("regions") == CommandResult {
+      exit_code: 2,
+      stderr: "oscillate: sweeps.csv: line 4: {name} looks like the name on line 2, apart from its case\n",
+    }
+  })
+}
+
 test "a rejection names the setting that's at fault" with scenarios {
   in_lab(() => {
     (draft, reason): (Text, Text) = each(
