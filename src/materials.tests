@@ -78,3 +78,31 @@ test "nor does another way of writing the same letter or space" {
   )
   expect_refused(name, disguised)
 }
+
+test "nor does any letter's other case, however that's written" {
+  for code in 0..0x11_0000 {
+    c = Char.of(u32(code)) else continue
+    letter = "{c}"
+    for other in [unicode.upper(letter), unicode.lower(letter), "{unicode.title_char(c)}"] {
+      if other == letter { continue }
+      for written in [other, unicode.nfd(other), unicode.nfkc(other), "\u{200b}{other}"] {
+        expect_refused("gel{letter}", "gel{written}")
+      }
+    }
+  }
+}
+
+test "nor does a case that depends on the language, or on the rest of the word" {
+  (name, disguised) = each(
+    ("ışık", "IŞIK"),
+    ("ipek", "İPEK"),
+    ("ipek", "I\u{307}pek"),
+    ("silikon yağı", "SİLİKON YAĞI"),
+    ("silikon yağı", "SILIKON YAĞI"),
+    ("Gießharz", "GIESSHARZ"),
+    ("Gießharz", "GIEẞHARZ"),
+    ("πηλός", "ΠΗΛΌΣ"),
+    ("20 \u{2103}", "20 °c"),
+  )
+  expect_refused(name, disguised)
+}
