@@ -6,9 +6,6 @@
 - **Should a save read the measurements again?** Here it doesn't. If the lab adds a point that
   narrows a region during a session, a sweep outside the new region is saved, and is only flagged at
   the next start. Reading them again would stop that, but a half-written CSV would hold up a save.
-- **Are `gel` and `Gel` one material?** Here they're two. So a slip in one row's name takes that row
-  from its material, and if that's where the modulus strays, the region is too wide, with no
-  warning. The alternative is to refuse names that differ only in case.
 
 ## Rules that must always hold
 1. A material's linear region is the longest run of points, from its lowest strain, whose modulus
@@ -28,8 +25,11 @@
   isn't extended below the lowest measured strain, or towards the first point that strays.
 - A frequency sweep of a material with no measurements is rejected. An amplitude sweep may name any
   material, and a frequency sweep needs no amplitude sweep before it in the protocol.
-- Material names are compared exactly, including their case. Measurements are refused if two names
-  differ only by invisible characters, or in Unicode's way of writing a letter, a digit or a space.
+- A step's material is matched exactly, including its case. Measurements are refused, with both
+  lines, if two names differ only in case, by invisible characters, in Unicode's way of writing a
+  letter, a digit or a space, or in several of those ways.
+- Case is Unicode's, so ß counts as ss, and accents still tell names apart. Turkish's capitals count
+  too: `KIL` clashes with both `kil` and `kıl`, though those two are different names.
 - The measurements are read once, at the start. Their rows may be in any order, and other columns
   are ignored. One bad row, two columns with one name, text that isn't UTF-8, or a material whose
   first modulus isn't above 0, stops the start.

@@ -15,6 +15,10 @@ with these three columns, such as sweeps.csv:
     gel,10000,950
     gel,100000,400
 
+Spell each material's name the same way in every row. Names that differ only in case, or in ways
+that can't be seen, are refused. Other misspellings can't be noticed: a row that says `gle` goes to a
+material of its own, which can leave gel's region too wide. `regions` lists every name that was read.
+
 Then name the protocol, that file, and the percentage by which the modulus may stray from its first
 point. VISUAL or EDITOR names your editor.
 
@@ -96,7 +100,7 @@ stop at the bytes that are handed to the disk. They don't rule out a crash.
 ## What's only tested
 
 - Parsing the CSV, a step's settings and the commands, and that a good CSV or protocol is accepted.
-- That measurements are refused if two materials' names only look the same.
+- That measurements are refused if two materials' names only look the same, or differ only in case.
 - All that's printed, including the list's numbers, the flags on its steps and a rejection's bounds.
 - Opening the editor, asking the question, and what Ctrl-C and Ctrl-D do.
 - That `quit` is refused after a save that failed but may have replaced the file.

@@ -2,6 +2,7 @@
 import csv
 import unicode
 import ./region { Modulus, Region, Strain, Sweep, Tolerance }
+import ./spelling { LookAlike, Names }
 
 // A name has to come back unchanged from a line of a step's settings, and be safe to print.
 pub type Material = Text
@@ -13,17 +14,6 @@ fn is_name(text: Str) -> Bool {
     and not text.chars.any(c => c.is_unsafe_to_print())
 }
 
-// Two names with one appearance differ only by invisible characters, or in how a letter or a space
-// is encoded.
-fn appearance(name: Str) -> Text {
-  var visible = ""
-  for c in name.chars {
-    if not unicode.is_default_ignorable(c) { visible.push_char(c) }
-  }
-
-  unicode.trim(unicode.nfkc(visible))
-}
-
 pub type Regions = Map<Text, Region>
 
 // The modulus is read as text, since instruments write 1.2e3, which csv doesn't take for a Decimal.
@@ -33,7 +23,7 @@ Point is csv.Csv
 pub type Unusable =
   | bad_modulus(line: Int)
   | repeated(line: Int, material: Text, strain: Int)
-  | look_alike(line: Int, material: Text, earlier_line: Int)
+  | look_alike(line: Int, material: Text, earlier: LookAlike)
   | no_plateau(material: Text)
 
 pub Unusable is Shown {
@@ -43,7 +33,10 @@ pub Unusable is Shown {
         "line {line}: storage_modulus_pa must be a number below 9e12, with at most 6 decimal places"
       :repeated(line, material, strain) =>
         "line {line}: {material} already has a point at {strain} ppm"
-      :look_alike(line, material, earlier_line) => "line {line}: {material} looks like the name on line {earlier_line}, but has other characters"
+      :look_alike(
+        line, material, earlier,
+      ) => "line {line}: {material} looks like the name on line {earlier.line}, "
+        + if earlier.has_other_case { "apart from its case" } else { "but has other characters" }
       :no_plateau(material) => "the modulus of {material} at its lowest strain must be above 0"
     }
   }
@@ -90,18 +83,14 @@ fn read_sweeps(text: Str) -> Map<Text, Sweep> {
       and csv.Reader.decode<Point>.calls.size == csv.Reader.next.calls.size - 2
   }
 
-  var sweeps = Map<Text, Sweep>(), rows = csv.named_reader(text, ',')
-  var first_lines = Map<Text, Int>()  // By the material's appearance.
+  var sweeps = Map<Text, Sweep>(), rows = csv.named_reader(text, ','), names = Names()
   while rows.next() {
     point = rows.decode<Point>(csv.RecordOptions { trim_cells: true })
     modulus = Modulus.read(point.storage_modulus_pa) else fail Unusable.bad_modulus(rows.line)
 
     // A row that went to a look-alike would be missed by its material, and might widen its region.
-    if not sweeps.has(point.material) {
-      first_line = first_lines.get_or_insert(appearance(point.material), rows.line)
-      if first_line != rows.line {
-        fail Unusable.look_alike(rows.line, point.material, first_line)
-      }
+    if not sweeps.has(point.material) and names.add(point.material, rows.line) is some(earlier) {
+      fail Unusable.look_alike(rows.line, point.material, earlier)
     }
 
     edit sweep = sweeps.get_or_insert(point.material, Sweep())

@@ -32,8 +32,16 @@ test "a second point at one strain is refused" {
 test "names that only look the same are refused, and ones that can be told apart aren't" {
   expect described(header + "gel A,10,5\nwax,10,5\ngel\u{a0}A,20,5\n")
     == "line 4: gel\u{a0}A looks like the name on line 2, but has other characters"
-  expect described(header + "gel,10,5\nGel,20,5\ng\u{e9}l,30,5\nw\u{200c}ax,40,5\n")
-    == "Gel: 20 to 20 ppm; gel: 10 to 10 ppm; g\u{e9}l: 30 to 30 ppm; w\u{200c}ax: 40 to 40 ppm"
+  expect described(header + "gel,10,5\ng\u{e9}l,30,5\nw\u{200c}ax,40,5\n")
+    == "gel: 10 to 10 ppm; g\u{e9}l: 30 to 30 ppm; w\u{200c}ax: 40 to 40 ppm"
+}
+
+test "a dotted and a dotless i are two letters, but I may be the capital of either" {
+  expect described(header + "kil,10,5\nkıl,20,5\n") == "kil: 10 to 10 ppm; kıl: 20 to 20 ppm"
+  expect described(header + "KIL,10,5\nKİL,20,5\n") == "KIL: 10 to 10 ppm; KİL: 20 to 20 ppm"
+  expect described(header + "kıl,10,5\nKİL,20,5\n") == "KİL: 20 to 20 ppm; kıl: 10 to 10 ppm"
+  expect described(header + "kıl,10,5\nkil,20,5\nKİL,30,5\n")
+    == "line 4: KİL looks like the name on line 3, apart from its case"
 }
 
 test "a bad cell is refused with its line and column, and is never rounded" {
@@ -97,6 +105,7 @@ test "nor does a case that depends on the language, or on the rest of the word" 
     ("ışık", "IŞIK"),
     ("ipek", "İPEK"),
     ("ipek", "I\u{307}pek"),
+    ("ı\u{307}pek", "İPEK"),
     ("silikon yağı", "SİLİKON YAĞI"),
     ("silikon yağı", "SILIKON YAĞI"),
     ("Gießharz", "GIESSHARZ"),
@@ -105,4 +114,12 @@ test "nor does a case that depends on the language, or on the rest of the word" 
     ("20 \u{2103}", "20 °c"),
   )
   expect_refused(name, disguised)
+}
+
+test "any name is refused beside its own capitals or small letters" (name: Material) {
+  decomposed = unicode.nfd(name)  // So that each accent stays with its own letter.
+  other = each(unicode.upper(decomposed), unicode.lower(decomposed))
+  if other == name { return }
+  (quoted, other_quoted) = (name.replace(`"`, `""`), other.replace(`"`, `""`))
+  expect_refused("\"{quoted}\"", "\"{other_quoted}\"")
 }
