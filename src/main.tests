@@ -306,6 +306,17 @@ test "a sweep whose region has shrunk is flagged, and has to go before a save" w
   })
 }
 
+const narrowed = "5000 ppm is outside the linear region of gel, 100 to 1000 ppm"
+
+test "a save is judged by a point that was measured while the protocol was open" with scenarios {
+  in_lab(() => {
+    run = start_at_terminal()
+    write_file("sweeps.csv", sweeps + "\ngel,2000,800")
+    expect enter(run, each("save", "save!")) == "error: not saved: step 3: {narrowed}\n"
+    expect read_file("p.json") == three_steps
+  })
+}
+
 test "of two technicians who save at once, one is told, and no change is mixed in" with scenarios {
   in_lab(() => {
     (first, second) = (start_command(usual), start_command(usual))
