@@ -34,6 +34,23 @@ spec fn are_loaded(regions: Regions) -> Bool {
   last materials.read_regions returned loaded and identical(regions, loaded)
 }
 
+// A save is judged by what the measurements' file held after the save was typed, unless that's a
+// pipe or a device.
+claim before ProtocolFile.save(_, _, regions, _) {
+  are_streamed() or after command.parse(_) returned _ {
+    last io.read_text(_, _) returned contents
+      and last materials.read_regions(text, _) returned loaded
+      and text == contents
+      and identical(regions, loaded)
+  }
+}
+
+spec fn are_streamed() -> Bool {
+  last cli.read<Options> returned options and any io.stat(path) returned some(stat) {
+    path == options.sweeps.path() and stat.kind is :pipe | :socket | :char_device
+  }
+}
+
 // The session is given only the commands that were typed, and nothing is saved unless one says so.
 claim before Session.run(_, typed) { last command.parse returned some(parsed) and parsed == typed }
 
