@@ -3,14 +3,12 @@
 ## Open questions about the spec
 - **Who states the percentage?** The spec doesn't say. Here it's `--tolerance`, which has no default
   and applies to every material. The protocol doesn't record it.
-- **Should a save read the measurements again?** Here it doesn't. If the lab adds a point that
-  narrows a region during a session, a sweep outside the new region is saved, and is only flagged at
-  the next start. Reading them again would stop that, but a half-written CSV would hold up a save.
 
 ## Rules that must always hold
 1. A material's linear region is the longest run of points, from its lowest strain, whose modulus
    stays within the stated percentage of the first point's. Nothing is rounded.
-2. No frequency sweep in a protocol that I save has a strain outside its material's region.
+2. No frequency sweep in a protocol that I save has a strain outside its material's region, by the
+   measurements as they stand at that save.
 3. A frequency sweep outside its region is rejected with the region's bounds, and I'm asked whether
    to edit it again or drop it. One inside its region is accepted.
 4. After I insert, move or delete a step, the steps are numbered 1 to n without gaps, and the others
@@ -30,9 +28,13 @@
   letter, a digit or a space, or in several of those ways.
 - Case is Unicode's, so ß counts as ss, and accents still tell names apart. Turkish's capitals count
   too: `KIL` clashes with both `kil` and `kıl`, though those two are different names.
-- The measurements are read once, at the start. Their rows may be in any order, and other columns
-  are ignored. One bad row, two columns with one name, text that isn't UTF-8, or a material whose
-  first modulus isn't above 0, stops the start.
+- The measurements' rows may be in any order, and other columns are ignored. One bad row, two columns
+  with one name, text that isn't UTF-8, or a material whose first modulus isn't above 0, stops the
+  start or the save.
+- The regions that a save reads stay in force for `regions`, `list` and every draft, even if that save
+  is refused. If the measurements are missing or refused, the old regions stay.
+- A device or a socket counts as a pipe. A pipe that takes the file's place during a session is read
+  by the next save, which waits for its writer, and never again.
 - Two points of one material at one strain are refused, with the line.
 - A protocol whose frequency sweep is now outside its region still opens. Such steps are flagged, and
   it can't be saved until each one has been corrected or deleted.

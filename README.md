@@ -59,6 +59,10 @@ That strain is too high, so answer y and change it to 5000:
 To abandon a step, leave the editor without changing its settings, delete every line, or answer n
 when it's rejected.
 
+`save` and `save!` first read the measurements again, and go by the new regions from then on. So a
+newly measured material can be used after a save. If the file is now missing or refused, nothing is
+written, and you can save once it's mended. Measurements that come from a pipe are read only once.
+
 Commands and answers may also be piped in. They stop at the first command that fails, isn't
 understood or comes in place of an answer, and earlier saves stand. The exit code is 2 if the program
 couldn't start, 1 if piped input was stopped or the input ended with unsaved changes, and otherwise 0.
@@ -71,8 +75,10 @@ stop at the bytes that are handed to the disk. They don't rule out a crash.
 - Given a material's points, its region runs from the lowest strain to the last one before the
   modulus first strays beyond the percentage. The comparison is exact and can't overflow.
 - Each material's region comes from all the rows with exactly its name and no others, and a material
-  with no rows has none. The regions are worked out once, at the start, from the file and the
-  tolerance on the command line, and every draft and every save is judged by them.
+  with no rows has none. The regions are worked out from the file and the tolerance on the command
+  line, and every draft and every save is judged by the latest reading that succeeded.
+- Nothing is saved unless the measurements were read, and accepted, after that `save` or `save!` was
+  typed. The exception is a pipe or a device, which is never read again.
 - A well-formed frequency sweep is rejected exactly when its material has no region or its strain is
   outside it, and in the second case the rejection holds that region.
 - A step that's accepted is the one in your last draft, and is never a rejected one. You're never
@@ -88,8 +94,9 @@ stop at the bytes that are handed to the disk. They don't rule out a crash.
   no save gets past that check. It goes to the protocol that you named, and the program writes no
   other file, apart from the one for the editor.
 - Only `save` and `save!` write the protocol, and they succeed only if the write did. They fail only
-  for a rejected step, or if reading or replacing the file fails. `save` asks to replace only the
-  bytes that were opened or last successfully saved, and `save!` whatever it finds there.
+  for a rejected step, for measurements that can't be read or are refused, or if reading or replacing
+  the file fails. `save` asks to replace only the bytes that were opened or last successfully saved,
+  and `save!` whatever it finds there.
 - A protocol opens with just the steps in its file. `quit` leaves only if the file had just the
   current steps when it was opened or last successfully saved, and otherwise only `quit!` ends the
   commands with exit code 0.
@@ -107,6 +114,6 @@ stop at the bytes that are handed to the disk. They don't rule out a crash.
 - That a save is all or nothing through a kill, a power cut or a failing disk, and that someone
   else's change is noticed. That's checked just before the write, so a change that another kind of
   program makes in that instant can be missed.
-- Generated sessions against a plain model of the steps and the file, a session on 100,000 points
-  and 20,000 steps against a separate model (test/large.py), and sessions at a real terminal
-  (test/terminal.py).
+- Generated sessions against a plain model of the steps, the file and the measurements, a session on
+  100,000 points and 20,000 steps against a separate model (test/large.py), sessions at a real
+  terminal (test/terminal.py), and real pipes and replaced files (test/measurements.py).

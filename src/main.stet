@@ -8,6 +8,7 @@ import user
 import ./command
 import ./drafting
 import ./materials { Regions }
+import ./measurements { Measurements }
 import ./protocol_file { ProtocolFile }
 import ./region { Tolerance }
 import ./session { Next, Refusal, Session }
@@ -16,39 +17,33 @@ import ./technician
 // Nothing is written except by a save, which has its own claims, and for the editor.
 claim never uses files except [files.read, ProtocolFile.save, user.any_editor]
 
-// The regions are worked out once, from the file and the tolerance on the command line.
-claim before materials.read_regions(text, tolerance) {
-  materials.read_regions never called
-    and last cli.read<Options> returned options
+// The regions are worked out only from the file and the tolerance on the command line.
+claim never uses materials.read_regions except [Measurements.read]
+
+claim before Measurements.read(file, tolerance) {
+  last cli.read<Options> returned options
+    and file.path() == options.sweeps.path()
     and tolerance == options.tolerance
-    and any io.read_text(path, _) returned contents {
-      path == options.sweeps.path() and contents == text
+}
+
+// Every draft and every save is judged by the latest reading that succeeded.
+claim before drafting.draft_step(_, _, _, regions) { are_latest(regions) }
+claim before ProtocolFile.save(_, _, regions, _) { are_latest(regions) }
+
+spec fn are_latest(regions: Regions) -> Bool {
+  Measurements.read returned _
+    and after Measurements.read(_, _) returned found {
+      identical(found.regions, regions) or Measurements.read returned _
     }
 }
 
-// Every draft and every save is judged by those regions.
-claim before drafting.draft_step(_, _, _, regions) { are_loaded(regions) }
-claim before ProtocolFile.save(_, _, regions, _) { are_loaded(regions) }
-
-spec fn are_loaded(regions: Regions) -> Bool {
-  last materials.read_regions returned loaded and identical(regions, loaded)
+// For a save, that reading was made after the save was typed, unless it was of a pipe or a device.
+claim before ProtocolFile.save(_, _, _, _) {
+  was_streamed() or after command.parse(_) returned _ { Measurements.read returned _ }
 }
 
-// A save is judged by what the measurements' file held after the save was typed, unless that's a
-// pipe or a device.
-claim before ProtocolFile.save(_, _, regions, _) {
-  are_streamed() or after command.parse(_) returned _ {
-    last io.read_text(_, _) returned contents
-      and last materials.read_regions(text, _) returned loaded
-      and text == contents
-      and identical(regions, loaded)
-  }
-}
-
-spec fn are_streamed() -> Bool {
-  last cli.read<Options> returned options and any io.stat(path) returned some(stat) {
-    path == options.sweeps.path() and stat.kind is :pipe | :socket | :char_device
-  }
+spec fn was_streamed() -> Bool {
+  any Measurements.read(_, _) returned found { found.is_stream }
 }
 
 // The session is given only the commands that were typed, and nothing is saved unless one says so.
@@ -82,20 +77,16 @@ Options is cli.Cli {
 
 type CannotStart { message: Text }
 
-fn load_regions(file: cli.File, tolerance: Tolerance) -> Regions {
-  text = io.read_text(file.path()) catch e { fail CannotStart { message: e.unquoted() } }
-  materials.read_regions(text, tolerance) catch e {
-    fail CannotStart { message: "{file.text()}: {e}" }
-  }
-}
-
 fn start(options: Options) -> Session {
-  regions = load_regions(options.sweeps, options.tolerance)
+  measurements = Measurements.read(options.sweeps, options.tolerance) catch e {
+    fail CannotStart { message: e.message }
+  }
+
   file = ProtocolFile.open(options.protocol.path()) catch e {
     fail CannotStart { message: e.unquoted() }
   }
 
-  Session.start(file, regions) catch e {
+  Session.start(file, measurements) catch e {
     fail CannotStart { message: "{options.protocol.text()}: {e}" }
   }
 }
@@ -125,6 +116,17 @@ fn run_commands(edit session: Session) -> u8 {
   }
 
   while next_line(session) is some(line) {
+    invariant identical(session.measurements.file, (old session).measurements.file)
+    invariant session.measurements.tolerance == (old session).measurements.tolerance
+    invariant technician.is_at_terminal returned true
+      or (Session.run never failed and command.parse never failed)
+    invariant if Measurements.read returned _ {
+      are_latest(session.measurements.regions)
+        and (was_streamed() or not session.measurements.is_stream)
+    } else {
+      identical(session.measurements, (old session).measurements)
+    }
+
     next = run_line(edit session, line) catch e {
       if e is screen_io.Interrupted(_) { return 1 }  // A signal is ending the program.
       io.print_error("error: {e}")

@@ -66,7 +66,9 @@ fn lines(texts: [Text]) -> Text { texts.map(text => text + "\n").join("") }
 fn type_in(commands: Str) -> CommandResult { run_command(usual, input: commands) }
 
 // Lists the saved protocol, in a session of its own.
-fn saved_steps() -> List<Text> { type_in("list").stdout.lines()[1..].map(line => Text(line)) }
+fn saved_steps(arguments: Str = usual) -> List<Text> {
+  run_command(arguments, input: "list").stdout.lines()[1..].map(line => Text(line))
+}
 
 test "the regions depend on the stated percentage" with scenarios {
   in_lab(() => {
@@ -314,6 +316,61 @@ test "a save is judged by a point that was measured while the protocol was open"
     write_file("sweeps.csv", sweeps + "\ngel,2000,800")
     expect enter(run, each("save", "save!")) == "error: not saved: step 3: {narrowed}\n"
     expect read_file("p.json") == three_steps
+  })
+}
+
+test "a refused save's regions stay in force for regions, list and every draft" with scenarios {
+  in_lab(() => {
+    will_type([gel_at(2000), gel_at(1000)])
+    run = start_at_terminal()
+    write_file("sweeps.csv", sweeps + "\ngel,2000,800")
+    expect enter(run, "regions") == "gel: 100 to 10000 ppm\nwax: 10 to 50 ppm\n"
+    _ = enter(run, "save")
+
+    expect enter(run, "regions") == "gel: 100 to 1000 ppm\nwax: 10 to 50 ppm\n"
+    expect enter(run, "list").ends_with("3. {frequency} [rejected: {narrowed}]\n")
+    expect enter(run, "edit 3") == lines(["rejected: {narrowed.replace("5000", "2000")}", question])
+    expect (read_file("shown/1") else "").contains("#: gel: 100 to 1000 ppm\n")
+    expect enter(run, "y\nsave").ends_with("Saved 3 steps.\n")
+  })
+}
+
+test "a newly measured material can be used after a save, even one that's refused" with scenarios {
+  in_lab(() => {
+    will_type([gel_at(500).replace("gel", "mud")])
+    run = start_at_terminal()
+    write_file("sweeps.csv", sweeps + "\nmud,100,20\nmud,500,19\nmud,900,18.9")
+    is_refused = each(false, true)
+    if is_refused { write_file("p.json", "someone else's") }
+    expect enter(run, "save") == lines([if is_refused { file_changed } else { "Saved 3 steps." }])
+
+    expect enter(run, "regions").contains("mud: 100 to 500 ppm\n")
+    expect enter(run, "insert frequency\nsave!").ends_with("Saved 4 steps.\n")
+  })
+}
+
+test "measurements that wouldn't do for a start hold up a save until they're mended"
+    with scenarios {
+  in_lab(() => {
+    run = start_at_terminal()
+    _ = enter(run, "delete 1")
+    row: Text? = each(none, "gel,20", "gel,100,7", "Gel,5000,800", "mud,1,0")
+    if row is some(bad) {
+      write_file("sweeps.csv", sweeps + "\n{bad}")
+    } else {
+      remove_file("sweeps.csv")
+    }
+
+    reason = type_in("").stderr.strip_prefix("oscillate: sweeps.csv: ") else panic("it started")
+
+    expect enter(run, each("save", "save!")) == "error: not saved: sweeps.csv: {reason}"
+    expect read_file("p.json") == three_steps
+    expect enter(run, "regions\nquit")
+      == lines(["gel: 100 to 10000 ppm", "wax: 10 to 50 ppm", unsaved])
+
+    write_file("sweeps.csv", sweeps)
+    expect enter(run, "save") == "Saved 2 steps.\n"
+    expect saved_steps() == ["1. {amplitude}", "2. {frequency}"]
   })
 }
 
@@ -697,6 +754,14 @@ table Strain | ppm: Int {
   too_high   | 10_001
 }
 
+// What the lab may leave in its file, and where gel's region then ends.
+table Measured | last_row: Str   | high: Int? {
+  as_at_first  | ""              | 10_000
+  narrower     | "gel,2000,800"  | 1000
+  wider        | "gel,10001,960" | 10_001
+  half_written | "gel,20"        | none
+}
+
 type Action =
   | insert(Position, Strain)
   | change(Position, Strain)
@@ -705,6 +770,7 @@ type Action =
   | save(overwrites: Bool)
   | quit
   | rival_saves  // Someone else puts a protocol of their own in the file.
+  | lab_writes(Measured)
 
 type Actions = List<Action> where it.size <= 12
 
@@ -716,6 +782,8 @@ type Model {
   is_file_changed: Bool = false,
   has_quit: Bool = false,
   drafts: Int = 0,
+  measured: Measured = :as_at_first,
+  high: Int = 10_000,  // The end of the region that's in force.
 }
 
 fn Model.has_step(self, number: Int) -> Bool { 1 <= number <= @steps.size }
@@ -724,7 +792,7 @@ fn Model.has_step(self, number: Int) -> Bool { 1 <= number <= @steps.size }
 fn Model.draft(edit self, strain: Strain) -> Bool {
   @drafts += 1
   write_file("typed/{@drafts}", gel_at(strain.ppm))
-  strain is :lowest | :highest
+  100 <= strain.ppm <= @high
 }
 
 // Carries out the action, and returns what the technician types for it.
@@ -757,8 +825,11 @@ fn Model.apply(edit self, action: Action) -> Text {
       "delete {number}\n"
     }
     :save(overwrites) => {
-      if overwrites or not @is_file_changed {
-        (@saved, @file, @is_file_changed) = (@steps, @steps, false)
+      if @measured.high is some(high) {
+        @high = high
+        if @steps.all(strain => strain <= high) and (overwrites or not @is_file_changed) {
+          (@saved, @file, @is_file_changed) = (@steps, @steps, false)
+        }
       }
 
       if overwrites { "save!\n" } else { "save\n" }
@@ -772,6 +843,11 @@ fn Model.apply(edit self, action: Action) -> Text {
       write_file("p.json", sweeps_as_json(@file))
       ""
     }
+    :lab_writes(measured) => {
+      @measured = measured
+      write_file("sweeps.csv", sweeps + "\n{measured.last_row}")
+      ""
+    }
   }
 }
 
@@ -783,12 +859,13 @@ fn sweeps_as_json(strains: [Int]) -> Text {
   "\{\"steps\": [{entries.join(",")}]}"
 }
 
-fn listing(strains: [Int]) -> List<Text> {
+fn listing(strains: [Int], high: Int) -> List<Text> {
   if strains.is_empty() { return ["The protocol has no steps."] }
-  List.filled_by(
-    strains.size,
-    index => "{index + 1}. {frequency.replace("5000", "{strains[index]}")}",
-  )
+  List.filled_by(strains.size, index => {
+    strain = strains[index]
+    flag = " [rejected: {strain} ppm is outside the linear region of gel, 100 to {high} ppm]"
+    "{index + 1}. {frequency.replace("5000", "{strain}")}{if strain > high { flag } else { "" }}"
+  })
 }
 
 test "a session agrees with a plain model of its steps and its file" (actions: Actions)
@@ -796,14 +873,15 @@ test "a session agrees with a plain model of its steps and its file" (actions: A
   in_lab(() => {
     var model = Model {}
     write_file("p.json", sweeps_as_json(model.file))
+    write_file("first.csv", sweeps)
     run = start_at_terminal()
     for action in actions {
       run.type_text(model.apply(action))
       expect (run.wait_for_exit(1s) is not none) == model.has_quit
-      expect saved_steps() == listing(model.file)
+      expect saved_steps("p.json first.csv -t 5") == listing(model.file, 10_000)
       if model.has_quit { return }
 
-      expect enter(run, "list") == lines(listing(model.steps))
+      expect enter(run, "list") == lines(listing(model.steps, model.high))
     }
 
     run.close_input()

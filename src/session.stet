@@ -3,28 +3,43 @@ import io
 import ./command { Command }
 import ./drafting { draft_step }
 import ./form
-import ./materials { Regions }
+import ./materials
+import ./measurements { Measurements, Unreadable }
 import ./protocol { Protocol, with_step, without_step }
 import ./protocol_file { ProtocolFile, RejectedStep, rejected_steps }
 import ./step { Kind, Step }
 
 // `saved` is the protocol as it was opened or last saved, or none if a failed save left that in
 // doubt.
-pub type Session { protocol: Protocol, saved: Protocol?, file: ProtocolFile, regions: Regions }
+pub type Session {
+  protocol: Protocol,
+  saved: Protocol?,
+  file: ProtocolFile,
+  pub readonly measurements: Measurements,
+}
   claim if @saved is some(saved) { @file.holds(saved) }
-  claim every method { identical(@regions, old @regions) }
+  claim every method {
+    identical(@measurements.file, old @measurements.file)
+      and @measurements.tolerance == old @measurements.tolerance
+  }
 
 // Leaving now would lose nothing.
 pub spec fn Session.is_on_disk(self) -> Bool { @file.holds(@protocol) }
 
 pub type Next = carry_on | quit
 
-pub type Refusal = unsaved | rejected(RejectedStep) | changed | not_written(io.Error)
+pub type Refusal =
+  | unsaved
+  | unreadable(Unreadable)
+  | rejected(RejectedStep)
+  | changed
+  | not_written(io.Error)
 
 pub Refusal is Shown {
   fn text(self) -> Text {
     match self {
       :unsaved => "there are unsaved changes; type save, or quit! to discard them"
+      :unreadable(problem) => "not saved: {problem.message}"
       :rejected(step) => "not saved: {step}"
       :changed => "not saved: the file has changed since it was read; type save! to replace it"
       :not_written(reason) => "the save failed: {reason.unquoted()}"
@@ -32,14 +47,14 @@ pub Refusal is Shown {
   }
 }
 
-pub fn Session.start(take file: ProtocolFile, take regions: Regions) -> Session {
+pub fn Session.start(take file: ProtocolFile, take measurements: Measurements) -> Session {
   claim if succeeds { not result.has_unsaved_changes() }
 
   found = file.protocol()
   Console.print(if found is some(saved) { "Opened {count(saved)}." } else { "New protocol." })
   protocol = found else Protocol {}
-  for step in rejected_steps(protocol, regions) { io.print_error("warning: {step}") }
-  Session { protocol, saved: protocol, file, regions }
+  for step in rejected_steps(protocol, measurements.regions) { io.print_error("warning: {step}") }
+  Session { protocol, saved: protocol, file, measurements }
 }
 
 fn count(protocol: Protocol) -> Text { protocol.steps.size.with_noun("step", "steps") }
@@ -86,23 +101,40 @@ pub fn Session.run(edit self, typed: Command) -> Next {
 
   claim if succeeds { (result is :quit) == (typed is :quit(_)) }
 
-  // Only save and save! write, and only save! may overwrite. Neither is skipped or fails
-  // unreported.
+  // Only save and save! write, and only save! may overwrite. Neither fails unreported, or
+  // is skipped unless the measurements can't be read.
   claim before ProtocolFile.save(file, written, _, overwrites) {
     typed == :save(overwrites) and file == old @file and written == old @protocol
   }
 
   claim if typed is :save(_) {
-    ProtocolFile.save called
+    (ProtocolFile.save called or Measurements.read failed _)
       and succeeds == (ProtocolFile.save returned _)
       and if succeeds { not @has_unsaved_changes() }
   } else {
-    @file == old @file and @saved == old @saved
+    @file == old @file and @saved == old @saved and Measurements.read never called
+  }
+
+  // The regions are replaced only by reading the same file again, with the same tolerance.
+  claim before draft_step(_, _, _, regions) {
+    Measurements.read never called and identical(regions, old @measurements.regions)
+  }
+
+  claim before Measurements.read(file, tolerance) {
+    identical(file, old @measurements.file) and tolerance == old @measurements.tolerance
+  }
+
+  claim if Measurements.read returned _ {
+    Measurements.read.calls.size == 1
+      and last Measurements.read returned found
+      and identical(@measurements, found)
+  } else {
+    identical(@measurements, old @measurements)
   }
 
   match typed {
     :list => @list()
-    :regions => for line in materials.describe(@regions) { Console.print(line) }
+    :regions => for line in materials.describe(@measurements.regions) { Console.print(line) }
     :insert(number, kind) => @insert(number else (@protocol.steps.size + 1), kind)
     :change(number) => @change(number)
     :move(source, target) => {
@@ -150,7 +182,12 @@ spec fn is_carried_out(typed: Command, was: [Step], now: [Step]) -> Bool {
 fn Session.list(self) {
   if @protocol.steps.is_empty() { Console.print("The protocol has no steps.") }
   for entry in @protocol.numbered() {
-    flag = if entry.step.rejection(@regions) is some(reason) { " [rejected: {reason}]" } else { "" }
+    flag = if entry.step.rejection(@measurements.regions) is some(reason) {
+      " [rejected: {reason}]"
+    } else {
+      ""
+    }
+
     Console.print("{entry.number}. {entry.step.summary()}{flag}")
   }
 }
@@ -159,21 +196,23 @@ const unchanged = "The protocol is unchanged."
 
 fn Session.insert(edit self, number: Int, kind: Kind) {
   @protocol.check_insertion(number)
-  step = draft_step(number, kind, form.blank(kind), @regions) else return Console.print(unchanged)
+  step = draft_step(number, kind, form.blank(kind), @measurements.regions)
+    else return Console.print(unchanged)
   @protocol.insert(number, step)
   Console.print("Inserted step {number}: {step.summary()}")
 }
 
 fn Session.change(edit self, number: Int) {
   current = @protocol.get(number)
-  step = draft_step(number, current.kind(), form.filled(current), @regions)
+  step = draft_step(number, current.kind(), form.filled(current), @measurements.regions)
     else return Console.print(unchanged)
   @protocol.replace(number, step)
   Console.print("Changed step {number}: {step.summary()}")
 }
 
 fn Session.save(edit self, overwrites: Bool) {
-  @file.save(@protocol, @regions, overwrites) catch e {
+  @measurements.read_again() catch e { fail Refusal.unreadable(e) }
+  @file.save(@protocol, @measurements.regions, overwrites) catch e {
     fail match e {
       RejectedStep(step) => Refusal.rejected(step)
       io.Error(failure) => if failure.reason is :changed {
