@@ -1,14 +1,13 @@
 # Notes
 
 ## Open questions about the spec
-- **Who states the percentage?** The spec doesn't say. Here it's `--tolerance`, which has no default
-  and applies to every material. The protocol doesn't record it.
+None.
 
 ## Rules that must always hold
 1. A material's linear region is the longest run of points, from its lowest strain, whose modulus
    stays within the stated percentage of the first point's. Nothing is rounded.
 2. No frequency sweep in a protocol that I save has a strain outside its material's region, by the
-   measurements as they stand at that save.
+   measurements as they stand at that save and the percentage that the file records.
 3. A frequency sweep outside its region is rejected with the region's bounds, and I'm asked whether
    to edit it again or drop it. One inside its region is accepted.
 4. After I insert, move or delete a step, the steps are numbered 1 to n without gaps, and the others
@@ -21,6 +20,11 @@
 ## Other rules
 - Both bounds belong to a region, and a modulus at exactly the percentage is within it. The region
   isn't extended below the lowest measured strain, or towards the first point that strays.
+- The percentage that judges is always `--tolerance`, which has no default and applies to every
+  material. Every save records it as `tolerance_percent`.
+- Opening a protocol that records another percentage prints a warning, before any about steps. That's
+  neither a failure nor an unsaved change. Trailing zeros make no difference, and a protocol may
+  record none. One that records what couldn't be a tolerance is damaged.
 - A frequency sweep of a material with no measurements is rejected. An amplitude sweep may name any
   material, and a frequency sweep needs no amplitude sweep before it in the protocol.
 - A step's material is matched exactly, including its case. Measurements are refused, with both
