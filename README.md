@@ -63,6 +63,9 @@ when it's rejected.
 newly measured material can be used after a save. If the file is now missing or refused, nothing is
 written, and you can save once it's mended. Measurements that come from a pipe are read only once.
 
+Each save records the percentage, as `tolerance_percent`. The one on the command line is always the
+one that judges, and opening a protocol that records another prints a warning.
+
 Commands and answers may also be piped in. They stop at the first command that fails, isn't
 understood or comes in place of an answer, and earlier saves stand. The exit code is 2 if the program
 couldn't start, 1 if piped input was stopped or the input ended with unsaved changes, and otherwise 0.
@@ -93,6 +96,7 @@ stop at the bytes that are handed to the disk. They don't rule out a crash.
   sweep that's outside its region. The regions are checked on every save, and what's proved is that
   no save gets past that check. It goes to the protocol that you named, and the program writes no
   other file, apart from the one for the editor.
+- That JSON records the tolerance on the command line, which is the one that gave those regions.
 - Only `save` and `save!` write the protocol, and they succeed only if the write did. They fail only
   for a rejected step, for measurements that can't be read or are refused, or if reading or replacing
   the file fails. `save` asks to replace only the bytes that were opened or last successfully saved,
@@ -108,7 +112,8 @@ stop at the bytes that are handed to the disk. They don't rule out a crash.
 
 - Parsing the CSV, a step's settings and the commands, and that a good CSV or protocol is accepted.
 - That measurements are refused if two materials' names only look the same, or differ only in case.
-- All that's printed, including the list's numbers, the flags on its steps and a rejection's bounds.
+- All that's printed, including the list's numbers, the flags on its steps, a rejection's bounds and
+  the warning about another percentage.
 - Opening the editor, asking the question, and what Ctrl-C and Ctrl-D do.
 - That `quit` is refused after a save that failed but may have replaced the file.
 - That a save is all or nothing through a kill, a power cut or a failing disk, and that someone

@@ -26,9 +26,14 @@ claim before Measurements.read(file, tolerance) {
     and tolerance == options.tolerance
 }
 
+// A save records that same tolerance.
+claim before ProtocolFile.save(_, _, _, tolerance, _) {
+  last cli.read<Options> returned options and tolerance == options.tolerance
+}
+
 // Every draft and every save is judged by the latest reading that succeeded.
 claim before drafting.draft_step(_, _, _, regions) { are_latest(regions) }
-claim before ProtocolFile.save(_, _, regions, _) { are_latest(regions) }
+claim before ProtocolFile.save(_, _, regions, _, _) { are_latest(regions) }
 
 spec fn are_latest(regions: Regions) -> Bool {
   Measurements.read returned _
@@ -38,7 +43,7 @@ spec fn are_latest(regions: Regions) -> Bool {
 }
 
 // For a save, that reading was made after the save was typed, unless it was of a pipe or a device.
-claim before ProtocolFile.save(_, _, _, _) {
+claim before ProtocolFile.save(_, _, _, _, _) {
   was_streamed() or after command.parse(_) returned _ { Measurements.read returned _ }
 }
 
@@ -49,7 +54,7 @@ spec fn was_streamed() -> Bool {
 // The session is given only the commands that were typed, and nothing is saved unless one says so.
 claim before Session.run(_, typed) { last command.parse returned some(parsed) and parsed == typed }
 
-claim before ProtocolFile.save(_, _, _, overwrites) {
+claim before ProtocolFile.save(_, _, _, _, overwrites) {
   last command.parse returned some(parsed) and parsed == :save(overwrites)
 }
 
@@ -112,6 +117,15 @@ fn run_commands(edit session: Session) -> u8 {
   claim if succeeds and result == 0 and technician.is_at_terminal never returned true {
     after technician.read_command(_) returned input {
       if input is some(line) { run_line(_, line) returned _ }
+    }
+  }
+
+  // A draft is judged by the regions that the session began with, until there's a new reading.
+  claim before drafting.draft_step(_, _, _, regions) {
+    if Measurements.read returned _ {
+      are_latest(regions)
+    } else {
+      identical(regions, (old session).measurements.regions)
     }
   }
 

@@ -4,13 +4,18 @@ import io
 import json { Json }
 import ./materials { Regions }
 import ./protocol { Numbered, Protocol, is_numbering }
+import ./region { Tolerance }
 import ./step { Rejection, is_meaningful }
 
-data Contents { steps: List<Numbered> }
+// Earlier versions didn't record the tolerance.
+data Contents { tolerance_percent: Tolerance?, steps: List<Numbered> }
 Contents is Json { is_saved = true }
 
 // `seen` is what the file held when this program last read or wrote it.
 pub type ProtocolFile { path: Path, seen: Snapshot }
+
+// A protocol as it was saved, with the tolerance that it was checked by.
+pub data Stored { protocol: Protocol, tolerance: Tolerance? }
 
 pub data Misnumbered { expected: Int, found: Int }
 
@@ -49,8 +54,8 @@ pub fn ProtocolFile.open(path: Path) -> ProtocolFile {
 
 // Returns none if the file doesn't exist yet. Regions aren't checked here, so that a protocol can
 // be opened and corrected after its material has been measured again.
-pub fn ProtocolFile.protocol(self) -> Protocol? {
-  claim if succeeds { @holds(result else Protocol {}) }
+pub fn ProtocolFile.stored(self) -> Stored? {
+  claim if succeeds { @holds(result?.protocol else Protocol {}) }
 
   contents = json.decode_saved<Contents>(try @seen.bytes)
   for index, entry in contents.steps {
@@ -59,15 +64,24 @@ pub fn ProtocolFile.protocol(self) -> Protocol? {
     }
   }
 
-  Protocol { steps: contents.steps.map(entry => entry.step) }
+  protocol = Protocol { steps: contents.steps.map(entry => entry.step) }
+  Stored { protocol, tolerance: contents.tolerance_percent }
 }
 
 // Unless `overwrites` is true, this fails if someone else has changed the file.
-pub fn ProtocolFile.save(edit self, protocol: Protocol, regions: Regions, overwrites: Bool) {
-  // The bytes that are written hold just these steps, numbered 1 to n, and each is in its region.
+pub fn ProtocolFile.save(
+  edit self,
+  protocol: Protocol,
+  regions: Regions,
+  tolerance: Tolerance,
+  overwrites: Bool,
+) {
+  // The bytes that are written hold this tolerance and just these steps, numbered 1 to n, and each
+  // is in its region.
   claim before Snapshot.replace_if_unchanged(_, _, bytes, _) {
     any written: Contents {
       json.means(bytes, written)
+        and written.tolerance_percent == tolerance
         and is_numbering(written.steps, protocol.steps)
         and every entry in written.steps { is_meaningful(entry.step, regions) }
     }
@@ -100,7 +114,7 @@ pub fn ProtocolFile.save(edit self, protocol: Protocol, regions: Regions, overwr
   }
 
   if rejected_steps(protocol, regions).first() is some(rejected) { fail rejected }
-  contents = Contents { steps: protocol.numbered() }
+  contents = Contents { tolerance_percent: tolerance, steps: protocol.numbered() }
   text = json.pretty(json.encode(contents)) + "\n"
 
   // `seen` isn't updated yet, or a save! that failed would let the next save overwrite too.

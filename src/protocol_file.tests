@@ -6,11 +6,11 @@ import ./step { Step }
 
 with Fs, Disk, FileInfo, FileControl = FakeDisk.new()
 
-fn load() -> Protocol? { ProtocolFile.open("p.json").protocol() }
+fn load() -> Protocol? { ProtocolFile.open("p.json").stored()?.protocol }
 
 fn save(protocol: Protocol) {
   var file = ProtocolFile.open("p.json")
-  file.save(protocol, samples.regions(), overwrites: false)
+  file.save(protocol, samples.regions(), 5, overwrites: false)
 }
 
 const good = Protocol {
@@ -34,8 +34,14 @@ test "any step that's saved reads back exactly" (step: Step) {
   }
 
   var file = ProtocolFile.open("p.json")
-  file.save(Protocol { steps: [step] }, regions, overwrites: false)
+  file.save(Protocol { steps: [step] }, regions, 5, overwrites: false)
   expect load() == Protocol { steps: [step] }
+}
+
+test "any tolerance that's saved reads back exactly" (tolerance: Tolerance) {
+  var file = ProtocolFile.open("p.json")
+  file.save(good, samples.regions(), tolerance, overwrites: false)
+  expect ProtocolFile.open("p.json").stored() == Stored { protocol: good, tolerance }
 }
 
 test "a protocol with a sweep outside its region isn't saved" {
@@ -47,17 +53,17 @@ test "a protocol with a sweep outside its region isn't saved" {
 
 test "someone else's change is only replaced on request" {
   var mine = ProtocolFile.open("p.json")
-  mine.save(Protocol {}, samples.regions(), overwrites: false)
-  mine.save(Protocol {}, samples.regions(), overwrites: false)
+  mine.save(Protocol {}, samples.regions(), 5, overwrites: false)
+  mine.save(Protocol {}, samples.regions(), 5, overwrites: false)
   save(good)
 
-  expect mine.save(Protocol {}, samples.regions(), overwrites: false) fails io.Error {
+  expect mine.save(Protocol {}, samples.regions(), 5, overwrites: false) fails io.Error {
     reason: :changed,
     ..,
   }
 
   expect load() == good
-  mine.save(Protocol {}, samples.regions(), overwrites: true)
+  mine.save(Protocol {}, samples.regions(), 5, overwrites: true)
   expect load() == Protocol {}
 }
 

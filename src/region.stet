@@ -9,6 +9,8 @@ pub type Modulus = Decimal(6)
 pub type Percent = Decimal(4)
 pub type Tolerance = Percent where it >= 0, "can't be negative"
 
+pub fn percentage(tolerance: Tolerance) -> Text { "{tolerance.text().without_trailing_zeros()}%" }
+
 // The modulus that was measured at each strain, in any order.
 pub type Sweep = Map<Strain, Modulus>
 

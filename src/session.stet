@@ -7,6 +7,7 @@ import ./materials
 import ./measurements { Measurements, Unreadable }
 import ./protocol { Protocol, with_step, without_step }
 import ./protocol_file { ProtocolFile, RejectedStep, rejected_steps }
+import ./region { percentage }
 import ./step { Kind, Step }
 
 // `saved` is the protocol as it was opened or last saved, or none if a failed save left that in
@@ -50,9 +51,16 @@ pub Refusal is Shown {
 pub fn Session.start(take file: ProtocolFile, take measurements: Measurements) -> Session {
   claim if succeeds { not result.has_unsaved_changes() }
 
-  found = file.protocol()
-  Console.print(if found is some(saved) { "Opened {count(saved)}." } else { "New protocol." })
-  protocol = found else Protocol {}
+  found = file.stored()
+  protocol = found?.protocol else Protocol {}
+  Console.print(if found is none { "New protocol." } else { "Opened {count(protocol)}." })
+  if found?.tolerance is some(recorded) and recorded != measurements.tolerance {
+    io.print_error(
+      "warning: the protocol was saved with a tolerance of {percentage(recorded)}, "
+        + "and is now judged by {percentage(measurements.tolerance)}"
+    )
+  }
+
   for step in rejected_steps(protocol, measurements.regions) { io.print_error("warning: {step}") }
   Session { protocol, saved: protocol, file, measurements }
 }
@@ -103,7 +111,7 @@ pub fn Session.run(edit self, typed: Command) -> Next {
 
   // Only save and save! write, and only save! may overwrite. Neither fails unreported, or
   // is skipped unless the measurements can't be read.
-  claim before ProtocolFile.save(file, written, _, overwrites) {
+  claim before ProtocolFile.save(file, written, _, _, overwrites) {
     typed == :save(overwrites) and file == old @file and written == old @protocol
   }
 
@@ -212,7 +220,7 @@ fn Session.change(edit self, number: Int) {
 
 fn Session.save(edit self, overwrites: Bool) {
   @measurements.read_again() catch e { fail Refusal.unreadable(e) }
-  @file.save(@protocol, @measurements.regions, overwrites) catch e {
+  @file.save(@protocol, @measurements.regions, @measurements.tolerance, overwrites) catch e {
     fail match e {
       RejectedStep(step) => Refusal.rejected(step)
       io.Error(failure) => if failure.reason is :changed {

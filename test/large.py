@@ -82,4 +82,4 @@ expected += [
 ]
 expected.append(f"Saved {len(steps):,} steps.")
 assert output[-len(expected):] == expected
-assert json.load(open("p.json")) == numbered(steps)
+assert json.load(open("p.json")) == {"tolerance_percent": float(TOLERANCE), **numbered(steps)}
