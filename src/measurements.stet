@@ -24,6 +24,7 @@ pub fn Measurements.read(file: cli.File, tolerance: Tolerance) -> Measurements {
       and identical(result.regions, regions)
   }
 
+  // No ordinary file is taken for a pipe, and it fails only if a step of the reading does.
   claim if succeeds {
     last io.stat(path) returned stat
       and path == file.path()

@@ -109,8 +109,8 @@ pub fn Session.run(edit self, typed: Command) -> Next {
 
   claim if succeeds { (result is :quit) == (typed is :quit(_)) }
 
-  // Only save and save! write, and only save! may overwrite. Neither fails unreported, or
-  // is skipped unless the measurements can't be read.
+  // Only save and save! write, and only save! may overwrite. Neither fails unreported, and
+  // neither is skipped unless the measurements can't be read.
   claim before ProtocolFile.save(file, written, _, _, overwrites) {
     typed == :save(overwrites) and file == old @file and written == old @protocol
   }
@@ -123,13 +123,16 @@ pub fn Session.run(edit self, typed: Command) -> Next {
     @file == old @file and @saved == old @saved and Measurements.read never called
   }
 
-  // The regions are replaced only by reading the same file again, with the same tolerance.
+  // The regions are replaced only by reading the same file again, with the same tolerance, and
+  // never by reading a pipe twice.
   claim before draft_step(_, _, _, regions) {
     Measurements.read never called and identical(regions, old @measurements.regions)
   }
 
   claim before Measurements.read(file, tolerance) {
-    identical(file, old @measurements.file) and tolerance == old @measurements.tolerance
+    not old @measurements.is_stream
+      and identical(file, old @measurements.file)
+      and tolerance == old @measurements.tolerance
   }
 
   claim if Measurements.read returned _ {
