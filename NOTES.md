@@ -4,10 +4,11 @@
 None.
 
 ## Rules that must always hold
-1. A material's linear region is the longest run of points, from its lowest strain, whose modulus
-   stays within the stated percentage of the first point's. Nothing is rounded.
-2. No frequency sweep in a protocol that I save has a strain outside its material's region, by the
-   measurements as they stand at that save and the percentage that the file records.
+1. An amplitude sweep's linear region is the longest run of points, from its lowest strain, whose
+   modulus stays within the stated percentage of the first point's. Nothing is rounded.
+2. Every frequency sweep that I save is inside its material's region, at the temperature that the
+   steps before it set, by the measurements as they stand at that save and the percentage that the
+   file records.
 3. A frequency sweep outside its region is rejected with the region's bounds, and I'm asked whether
    to edit it again or drop it. One inside its region is accepted.
 4. After I insert, move or delete a step, the steps are numbered 1 to n without gaps, and the others
@@ -16,6 +17,8 @@ None.
 6. A save never leaves half a protocol, and never replaces someone else's change unless I say so.
 7. `quit` leaves only if my changes have been saved, and a save that's reported was written.
 8. After a piped command fails, no later one is run.
+9. No `insert`, `edit`, `move` or `delete` turns an accepted sweep into a rejected one without
+   warning me.
 
 ## Other rules
 - Both bounds belong to a region, and a modulus at exactly the percentage is within it. The region
@@ -33,13 +36,27 @@ None.
 - Case is Unicode's, so ß counts as ss, and accents still tell names apart. Turkish's capitals count
   too: `KIL` clashes with both `kil` and `kıl`, though those two are different names.
 - The measurements' rows may be in any order, and other columns are ignored. One bad row, two columns
-  with one name, text that isn't UTF-8, or a material whose first modulus isn't above 0, stops the
+  with one name, text that isn't UTF-8, or a sweep whose first modulus isn't above 0, stops the
   start or the save.
+- A measured temperature follows a conditioning step's rules, so 25 equals 25.00, and a blank makes a
+  bad row. Spaces around the column's name don't matter, but its case does.
+- Two temperatures of one material that are less than 1 C apart are refused, with the first line of
+  each. Exactly 1 C apart is allowed.
+- With `temperature_c`, a frequency sweep is rejected for the first of these that applies: its material
+  is unmeasured, no conditioning step comes before it, its temperature is beyond those measured, the
+  regions on either side don't overlap, or its strain is outside the region.
+- Two regions that share just one strain overlap, and give a region of that strain.
+- A draft is judged at the place that it will take. A frequency sweep's notes in the editor give each
+  material's region at that place's temperature, or say that none is set.
+- A change's warnings come after its own message, in order, by the new numbers. A sweep that's moved
+  can get one itself. One that was already rejected gets none, even if its reason changes.
+- Temperatures are shown without trailing zeros. `regions at T` isn't understood if T couldn't be a
+  temperature, even if the measurements have none.
 - The regions that a save reads stay in force for `regions`, `list` and every draft, even if that save
   is refused. If the measurements are missing or refused, the old regions stay.
 - A device or a socket counts as a pipe. A pipe that takes the file's place during a session is read
   by the next save, which waits for its writer, and never again.
-- Two points of one material at one strain are refused, with the line.
+- Two points of one amplitude sweep at one strain are refused, with the line.
 - A protocol whose frequency sweep is now outside its region still opens. Such steps are flagged, and
   it can't be saved until each one has been corrected or deleted.
 - Strains and durations are whole numbers from 1, frequencies are above 0, and a temperature can't be
