@@ -1,10 +1,8 @@
 // A step's settings as the technician edits them: a line of `name = value` for each.
 import unicode
 import ./materials { Material }
-import ./step {
-  AmplitudeSweep, Celsius, Conditioning, Degrees, Frequency, FrequencySweep, Hertz, Kind, Step,
-  degrees, hertz,
-}
+import ./step { AmplitudeSweep, Conditioning, Frequency, FrequencySweep, Hertz, Kind, Step, hertz }
+import ./temperature { Celsius, celsius_rule, degrees, read_celsius }
 
 fn names(kind: Kind) -> List<Text> {
   match kind {
@@ -124,11 +122,7 @@ fn Settings.whole_number(self, name: Str) -> Int {
 }
 
 fn Settings.temperature(self, name: Str) -> Celsius {
-  if Degrees.read(@values[name]) is some(number) and Celsius.of(number) is some(valid) {
-    return valid
-  }
-
-  fail Mistake.invalid(name, "a number from -273.15 up, with at most 2 decimal places")
+  read_celsius(@values[name]) else fail Mistake.invalid(name, celsius_rule)
 }
 
 fn Settings.frequency(self, name: Str) -> Frequency {

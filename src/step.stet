@@ -2,9 +2,8 @@
 import json { Json }
 import ./materials { Material, Regions }
 import ./region { Region, Strain }
+import ./temperature { Celsius, degrees }
 
-pub type Degrees = Decimal(2)
-pub type Celsius = Degrees where it >= -273.15, "can't be below absolute zero"
 pub type Hertz = Decimal(6)
 pub type Frequency = Hertz where it > 0, "must be above 0"
 pub type Seconds = Int where it >= 1, "must be 1 or more"
@@ -48,8 +47,6 @@ pub fn Step.summary(self) -> Text {
       + "from {hertz(sweep.start_hz)} to {hertz(sweep.end_hz)} Hz"
   }
 }
-
-pub fn degrees(temperature: Celsius) -> Text { temperature.text().without_trailing_zeros() }
 
 pub fn hertz(frequency: Frequency) -> Text { frequency.text().without_trailing_zeros() }
 
