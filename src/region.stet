@@ -1,4 +1,4 @@
-// Works out a material's linear region from its amplitude sweep.
+// Works out an amplitude sweep's linear region.
 
 // In parts per million.
 pub type Strain = Int where it >= 1, "must be 1 or more"
@@ -20,6 +20,12 @@ pub data Region { low: Strain, high: Strain }
 pub fn Region.contains(self, strain: Strain) -> Bool { @low <= strain <= @high }
 
 pub fn Region.bounds(self) -> Text { "{@low} to {@high} ppm" }
+
+// Returns the strains that lie in both regions, if there are any.
+pub fn Region.overlap(self, other: Region) -> Region? {
+  (low, high) = (max(@low, other.low), min(@high, other.high))
+  if low <= high { Region { low, high } } else { none }
+}
 
 // The modulus is from (100 - tolerance)% to (100 + tolerance)% of the first. A Percent's units are
 // millionths of the whole.
