@@ -4,14 +4,21 @@ import ./form
 import ./materials { Regions }
 import ./step { Kind, Step, is_meaningful }
 import ./technician
+import ./temperature { Celsius }
 
 // This starts the comments that the program adds. They're written afresh for each attempt.
 const note_mark = "#:"
 
-// Returns none if the technician abandons the step.
-pub fn draft_step(number: Int, kind: Kind, settings: Str, regions: Regions) -> Step? {
+// `temperature` is the one at the step's place. Returns none if the technician abandons the step.
+pub fn draft_step(
+  number: Int,
+  kind: Kind,
+  settings: Str,
+  regions: Regions,
+  temperature: Celsius?,
+) -> Step? {
   claim if succeeds and result is some(step) {
-    step.kind() == kind and is_meaningful(step, regions)
+    step.kind() == kind and is_meaningful(step, regions, temperature)
   }
 
   // The step is the one in the last draft.
@@ -32,7 +39,7 @@ pub fn draft_step(number: Int, kind: Kind, settings: Str, regions: Regions) -> S
   claim before technician.wants_to_edit_again {
     questions() == drafts() - 1
       and last technician.edit_text returned draft
-      and not (form.parse(kind, draft) returns step and is_meaningful(step, regions))
+      and not (form.parse(kind, draft) returns step and is_meaningful(step, regions, temperature))
   }
 
   // The editor is opened again only after a yes.
@@ -52,7 +59,7 @@ pub fn draft_step(number: Int, kind: Kind, settings: Str, regions: Regions) -> S
     invariant last technician.edit_text returned latest and identical(latest, draft)
     invariant questions() == drafts() - 1
 
-    step = accept(kind, draft, regions) catch e {
+    step = accept(kind, draft, regions, temperature) catch e {
       io.print_error("rejected: {e}")
       if not technician.wants_to_edit_again() { return none }
       draft = technician.edit_text(
@@ -71,12 +78,13 @@ spec fn drafts() -> Int { technician.edit_text.calls.size }
 
 spec fn questions() -> Int { technician.wants_to_edit_again.calls.size }
 
-fn accept(kind: Kind, draft: Str, regions: Regions) -> Step {
-  claim succeeds == (form.parse(kind, draft) returns step and is_meaningful(step, regions))
+fn accept(kind: Kind, draft: Str, regions: Regions, temperature: Celsius?) -> Step {
+  claim succeeds
+    == (form.parse(kind, draft) returns step and is_meaningful(step, regions, temperature))
   claim if succeeds { form.parse(kind, draft) == result }
 
   step = form.parse(kind, draft)
-  if step.rejection(regions) is some(rejection) { fail rejection }
+  if step.rejection(regions, temperature) is some(rejection) { fail rejection }
   step
 }
 

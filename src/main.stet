@@ -32,7 +32,7 @@ claim before ProtocolFile.save(_, _, _, tolerance, _) {
 }
 
 // Every draft and every save is judged by the latest reading that succeeded.
-claim before drafting.draft_step(_, _, _, regions) { are_latest(regions) }
+claim before drafting.draft_step(_, _, _, regions, _) { are_latest(regions) }
 claim before ProtocolFile.save(_, _, regions, _, _) { are_latest(regions) }
 
 spec fn are_latest(regions: Regions) -> Bool {
@@ -121,7 +121,7 @@ fn run_commands(edit session: Session) -> u8 {
   }
 
   // A draft is judged by the regions that the session began with, until there's a new reading.
-  claim before drafting.draft_step(_, _, _, regions) {
+  claim before drafting.draft_step(_, _, _, regions, _) {
     if Measurements.read returned _ {
       are_latest(regions)
     } else {

@@ -1,8 +1,10 @@
 // Reads the lab's amplitude sweeps, and finds each material's linear region.
 import csv
 import unicode
-import ./region { Modulus, Region, Strain, Sweep, Tolerance }
+import ./profile { Profile }
+import ./region { Modulus, Strain, Sweep, Tolerance }
 import ./spelling { LookAlike, Names }
+import ./temperature { Celsius, degrees }
 
 // A name has to come back unchanged from a line of a step's settings, and be safe to print.
 pub type Material = Text
@@ -14,7 +16,7 @@ fn is_name(text: Str) -> Bool {
     and not text.chars.any(c => c.is_unsafe_to_print())
 }
 
-pub type Regions = Map<Text, Region>
+pub type Regions = Map<Text, Profile>
 
 // The modulus is read as text, since instruments write 1.2e3, which csv doesn't take for a Decimal.
 data Point { material: Material, strain_ppm: Strain, storage_modulus_pa: Text }
@@ -47,7 +49,8 @@ pub fn read_regions(text: Str, tolerance: Tolerance) -> Regions {
   claim if succeeds {
     last read_sweeps(text) returned sweeps and every material: Text {
       if sweeps.get(material) is some(sweep) {
-        result.has(material) and region.linear_region(sweep, tolerance) == result[material]
+        result.has(material)
+          and region.linear_region(sweep, tolerance) == result[material].regions.get(none)
       } else {
         not result.has(material)
       }
@@ -56,8 +59,8 @@ pub fn read_regions(text: Str, tolerance: Tolerance) -> Regions {
 
   var regions = Regions()
   for material, sweep in read_sweeps(text) {
-    regions[material] =
-      region.linear_region(sweep, tolerance) else fail Unusable.no_plateau(material)
+    found = region.linear_region(sweep, tolerance) else fail Unusable.no_plateau(material)
+    regions[material] = Profile(Map.of_pairs([(none, found)]))
   }
 
   regions
@@ -116,8 +119,13 @@ spec fn was_read(material: Str, strain: Int) -> Bool {
   }
 }
 
+// Such as "gel at 25 C", or just "gel".
+pub fn label(material: Str, temperature: Celsius?) -> Text {
+  if temperature is some(set) { "{material} at {degrees(set)} C" } else { material }
+}
+
 // Returns a line for each material, in order of name.
 pub fn describe(regions: Regions) -> List<Text> {
   if regions.is_empty() { return ["No material has been measured."] }
-  regions.keys().sorted().map(material => "{material}: {regions[material].bounds()}")
+  regions.keys().sorted().map(material => "{material}: {regions[material].regions[none].bounds()}")
 }

@@ -1,12 +1,6 @@
-import ./region { Strain }
+import ./samples
 
-fn profile_of(sweeps: [(Celsius?, Strain, Strain)]) -> Profile {
-  Profile(Map.of(sweeps, ((temperature, low, high)) => (temperature, Region { low, high })))
-}
-
-fn gel() -> Profile {
-  profile_of([(80, 200, 1000), (25, 100, 10_000), (100, 1000, 5000), (-5, 50, 90)])
-}
+fn gel() -> Profile { samples.regions_by_temperature()["gel"] }
 
 test "a measured temperature has its own sweep's region" {
   expect gel().region_at(-5) == Region { low: 50, high: 90 }
@@ -23,10 +17,10 @@ test "between two sweeps, the region is the strains that both have, even if that
 test "there's no region beyond the measured temperatures, or without a temperature" {
   temperature: Celsius = each(-273.15, -5.01, 100.01, 9e16)
   expect gel().region_at(temperature) fails :beyond(_, -5, 100)
-  expect profile_of([(25, 10, 500)]).region_at(temperature) fails :beyond(_, 25, 25)
+  expect samples.profile([(25, 10, 500)]).region_at(temperature) fails :beyond(_, 25, 25)
   expect gel().region_at(none) fails :unset
 }
 
 test "a sweep with no temperature holds at every one" (temperature: Celsius?) {
-  expect profile_of([(none, 10, 500)]).region_at(temperature) == Region { low: 10, high: 500 }
+  expect samples.profile([(none, 10, 500)]).region_at(temperature) == Region { low: 10, high: 500 }
 }

@@ -1,6 +1,8 @@
 // A protocol's steps. A step's number is its position, counting from 1, so none is stored here.
 import json { Json }
-import ./step { Step }
+import ./materials { Regions }
+import ./step { Step, is_meaningful }
+import ./temperature { Celsius }
 
 pub data Protocol { steps: List<Step> = [] }
 
@@ -35,6 +37,44 @@ pub fn Protocol.numbered(self) -> List<Numbered> {
   claim is_numbering(result, @steps)
 
   List.filled_by(@steps.size, i => Numbered { number: i + 1, step: @steps[i] })
+}
+
+// The temperature of the nearest conditioning step before this index.
+pub spec fn temperature_before(steps: [Step], index: Int) -> Celsius? {
+  if not (1 <= index <= steps.size) { return none }
+  if steps[index - 1] is :conditioning(hold) { return hold.temperature_c }
+  temperature_before(steps, index - 1)
+}
+
+// The step at this index is in its region, at the temperature that the steps before it set.
+pub spec fn is_accepted(steps: [Step], index: Int, regions: Regions) -> Bool {
+  0 <= index < steps.size and is_meaningful(steps[index], regions, temperature_before(steps, index))
+}
+
+// Returns the temperature that each step starts at.
+pub fn Protocol.temperatures(self) -> List<Celsius?> {
+  claim result.size == @steps.size
+  claim every i in 0..@steps.size { result[i] == temperature_before(@steps, i) }
+
+  var temperatures = List<Celsius?>(), current: Celsius? = none
+  for step in @steps {
+    temperatures.push(current)
+    if step is :conditioning(hold) { current = hold.temperature_c }
+  }
+
+  temperatures
+}
+
+// Returns the temperature that a step with this number starts at. It may be a new last step.
+pub fn Protocol.temperature_at(self, number: Int) -> Celsius? {
+  require 1 <= number <= @steps.size + 1
+  claim result == temperature_before(@steps, number - 1)
+
+  for index in reverse 0..number - 1 {
+    if @steps[index] is :conditioning(hold) { return hold.temperature_c }
+  }
+
+  none
 }
 
 pub fn Protocol.get(self, number: Int) -> Step { @steps[index_of(number, @steps.size)] }

@@ -42,3 +42,19 @@ test "a number that's out of range changes nothing" {
   expect protocol.move(1, number) fails NoSuchPosition { .. }
   expect protocol == protocol_of([10, 20])
 }
+
+test "a step's temperature is that of the nearest conditioning step before it" {
+  sweep = samples.frequency("gel", 500)
+  protocol = Protocol {
+    steps: [
+      sweep,
+      samples.conditioning_at(25),
+      samples.amplitude("gel"),
+      sweep,
+      samples.conditioning_at(80),
+    ],
+  }
+
+  expect protocol.temperatures() == [none, none, 25, 25, 25]
+  expect List.filled_by(6, i => protocol.temperature_at(i + 1)) == [none, none, 25, 25, 25, 80]
+}

@@ -3,9 +3,9 @@ import file_changes { Snapshot }
 import io
 import json { Json }
 import ./materials { Regions }
-import ./protocol { Numbered, Protocol, is_numbering }
+import ./protocol { Numbered, Protocol, is_accepted, is_numbering }
 import ./region { Tolerance }
-import ./step { Rejection, is_meaningful }
+import ./step { Rejection }
 
 // Earlier versions didn't record the tolerance.
 data Contents { tolerance_percent: Tolerance?, steps: List<Numbered> }
@@ -77,13 +77,13 @@ pub fn ProtocolFile.save(
   overwrites: Bool,
 ) {
   // The bytes that are written hold this tolerance and just these steps, numbered 1 to n, and each
-  // is in its region.
+  // is in its region, at the temperature that those before it set.
   claim before Snapshot.replace_if_unchanged(_, _, bytes, _) {
     any written: Contents {
       json.means(bytes, written)
         and written.tolerance_percent == tolerance
         and is_numbering(written.steps, protocol.steps)
-        and every entry in written.steps { is_meaningful(entry.step, regions) }
+        and are_accepted(protocol, regions)
     }
   }
 
@@ -100,7 +100,7 @@ pub fn ProtocolFile.save(
   }
 
   // Only a step outside its region, or the disk, stands in the way of a save.
-  claim (fails RejectedStep) == not every step in protocol.steps { is_meaningful(step, regions) }
+  claim (fails RejectedStep) == not are_accepted(protocol, regions)
   claim if fails io.Error {
     Snapshot.replace_if_unchanged failed _ or file_changes.snapshot failed _
   }
@@ -123,13 +123,18 @@ pub fn ProtocolFile.save(
   @seen = Snapshot { bytes: text.into_bytes() }
 }
 
+spec fn are_accepted(protocol: Protocol, regions: Regions) -> Bool {
+  every i in 0..protocol.steps.size { is_accepted(protocol.steps, i, regions) }
+}
+
 // Returns the steps that keep this protocol from being saved.
 pub fn rejected_steps(protocol: Protocol, regions: Regions) -> List<RejectedStep> {
-  claim result.is_empty() == every step in protocol.steps { is_meaningful(step, regions) }
+  claim result.is_empty() == are_accepted(protocol, regions)
 
+  temperatures = protocol.temperatures()
   var rejected = List<RejectedStep>()
   for index, step in protocol.steps {
-    if step.rejection(regions) is some(rejection) {
+    if step.rejection(regions, temperatures[index]) is some(rejection) {
       rejected.push(RejectedStep { number: index + 1, rejection })
     }
   }

@@ -1,6 +1,5 @@
 import io
 import system { FakeDisk }
-import ./region { Region }
 import ./samples
 import ./step { Step }
 
@@ -30,7 +29,7 @@ test "a saved protocol reads back" {
 test "any step that's saved reads back exactly" (step: Step) {
   var regions = Regions()
   if step is :frequency(sweep) {
-    regions[sweep.material] = Region { low: sweep.strain_ppm, high: sweep.strain_ppm }
+    regions[sweep.material] = samples.profile([(none, sweep.strain_ppm, sweep.strain_ppm)])
   }
 
   var file = ProtocolFile.open("p.json")
@@ -49,6 +48,19 @@ test "a protocol with a sweep outside its region isn't saved" {
   bad = Protocol { steps: good.steps + [samples.frequency(each("wax", "new"), 51)] }
   expect save(bad) fails RejectedStep { number: 4, .. }
   expect load() == good
+}
+
+test "a save judges each sweep at the temperature that the steps before it set" {
+  var file = ProtocolFile.open("p.json")
+  regions = samples.regions_by_temperature()
+  sweep = samples.frequency("gel", 5000)
+  cool = Protocol { steps: [samples.conditioning_at(25), sweep, samples.conditioning_at(80)] }
+  file.save(cool, regions, 5, overwrites: false)
+
+  (steps, number) = each((cool.steps + [sweep], 4), ([sweep] + cool.steps, 1))
+  expect file.save(Protocol { steps }, regions, 5, overwrites: false) fails RejectedStep(rejected)
+    and rejected.number == number
+  expect load() == cool
 }
 
 test "someone else's change is only replaced on request" {

@@ -5,7 +5,7 @@ import ./drafting { draft_step }
 import ./form
 import ./materials
 import ./measurements { Measurements, Unreadable }
-import ./protocol { Protocol, with_step, without_step }
+import ./protocol { Protocol, temperature_before, with_step, without_step }
 import ./protocol_file { ProtocolFile, RejectedStep, rejected_steps }
 import ./region { percentage }
 import ./step { Kind, Step }
@@ -89,7 +89,7 @@ pub fn Session.run(edit self, typed: Command) -> Next {
   }
 
   // The editor is opened once, and on the step that was asked for.
-  claim before draft_step(number, kind, settings, _) {
+  claim before draft_step(number, kind, settings, _, _) {
     spec steps = old @protocol.steps
     draft_step never called and is_in_range(typed, steps.size) and match typed {
       :insert(asked, new_kind) => number == (asked else (steps.size + 1))
@@ -100,6 +100,11 @@ pub fn Session.run(edit self, typed: Command) -> Next {
         and settings == form.filled(steps[number - 1])
       else => false
     }
+  }
+
+  // A draft is judged at the place that it will take.
+  claim before draft_step(number, _, _, _, temperature) {
+    temperature == temperature_before(old @protocol.steps, number - 1)
   }
 
   // Only quit ends a session, and only quit! does so with unsaved changes.
@@ -125,7 +130,7 @@ pub fn Session.run(edit self, typed: Command) -> Next {
 
   // The regions are replaced only by reading the same file again, with the same tolerance, and
   // never by reading a pipe twice.
-  claim before draft_step(_, _, _, regions) {
+  claim before draft_step(_, _, _, regions, _) {
     Measurements.read never called and identical(regions, old @measurements.regions)
   }
 
@@ -192,31 +197,30 @@ spec fn is_carried_out(typed: Command, was: [Step], now: [Step]) -> Bool {
 
 fn Session.list(self) {
   if @protocol.steps.is_empty() { Console.print("The protocol has no steps.") }
-  for entry in @protocol.numbered() {
-    flag = if entry.step.rejection(@measurements.regions) is some(reason) {
-      " [rejected: {reason}]"
-    } else {
-      ""
-    }
-
+  temperatures = @protocol.temperatures()
+  for index, entry in @protocol.numbered() {
+    rejection = entry.step.rejection(@measurements.regions, temperatures[index])
+    flag = if rejection is some(reason) { " [rejected: {reason}]" } else { "" }
     Console.print("{entry.number}. {entry.step.summary()}{flag}")
   }
 }
 
 const unchanged = "The protocol is unchanged."
 
+fn Session.draft(self, number: Int, kind: Kind, settings: Str) -> Step? {
+  draft_step(number, kind, settings, @measurements.regions, @protocol.temperature_at(number))
+}
+
 fn Session.insert(edit self, number: Int, kind: Kind) {
   @protocol.check_insertion(number)
-  step = draft_step(number, kind, form.blank(kind), @measurements.regions)
-    else return Console.print(unchanged)
+  step = @draft(number, kind, form.blank(kind)) else return Console.print(unchanged)
   @protocol.insert(number, step)
   Console.print("Inserted step {number}: {step.summary()}")
 }
 
 fn Session.change(edit self, number: Int) {
   current = @protocol.get(number)
-  step = draft_step(number, current.kind(), form.filled(current), @measurements.regions)
-    else return Console.print(unchanged)
+  step = @draft(number, current.kind(), form.filled(current)) else return Console.print(unchanged)
   @protocol.replace(number, step)
   Console.print("Changed step {number}: {step.summary()}")
 }

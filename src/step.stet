@@ -1,6 +1,7 @@
 // The kinds of step, and the rule that a frequency sweep stays inside its linear region.
 import json { Json }
-import ./materials { Material, Regions }
+import ./materials { Material, Regions, label }
+import ./profile { Gap }
 import ./region { Region, Strain }
 import ./temperature { Celsius, degrees }
 
@@ -52,39 +53,59 @@ pub fn hertz(frequency: Frequency) -> Text { frequency.text().without_trailing_z
 
 pub type Rejection =
   | unmeasured(material: Text)
-  | outside(material: Text, strain: Strain, region: Region)
+  | no_region(material: Text, gap: Gap)
+  // It has no temperature if the region is the same at every one.
+  | outside(material: Text, temperature: Celsius?, strain: Strain, region: Region)
 
 pub Rejection is Shown {
   fn text(self) -> Text {
     match self {
       :unmeasured(material) => "no amplitude sweep has been measured for {material}"
-      :outside(material, strain, region) =>
-        "{strain} ppm is outside the linear region of {material}, {region.bounds()}"
+      :no_region(_, :unset) => "no conditioning step before it sets the temperature"
+      :no_region(material, :beyond(temperature, lowest, highest)) =>
+        "{material} has no linear region at {degrees(temperature)} C: " + measured(lowest, highest)
+      :no_region(material, :disjoint(temperature, below, above)) =>
+        "{material} has no linear region at {degrees(temperature)} C: "
+          + "those at {degrees(below)} and {degrees(above)} C don't overlap"
+      :outside(material, temperature, strain, region) =>
+        "{strain} ppm is outside the linear region of {label(material, temperature)}, "
+          + region.bounds()
     }
   }
 }
 
+fn measured(lowest: Celsius, highest: Celsius) -> Text {
+  if lowest == highest { return "it was measured only at {degrees(lowest)} C" }
+  "it was measured from {degrees(lowest)} to {degrees(highest)} C"
+}
+
 // Only a frequency sweep needs a region. An amplitude sweep is how a new material gets one.
-pub spec fn is_meaningful(step: Step, regions: Regions) -> Bool {
+pub spec fn is_meaningful(step: Step, regions: Regions, temperature: Celsius?) -> Bool {
   if step is :frequency(sweep) {
-    regions.get(sweep.material) is some(region) and region.low <= sweep.strain_ppm <= region.high
+    regions.get(sweep.material) is some(profile) and profile.allows(temperature, sweep.strain_ppm)
   } else {
     true
   }
 }
 
-pub fn Step.rejection(self, regions: Regions) -> Rejection? {
-  claim (result is none) == is_meaningful(self, regions)
+// `temperature` is the one that the steps before this one set.
+pub fn Step.rejection(self, regions: Regions, temperature: Celsius?) -> Rejection? {
+  claim (result is none) == is_meaningful(self, regions, temperature)
 
   // A strain that's outside a region is rejected with that region.
   claim if result is some(rejection) and self is :frequency(sweep) {
-    if regions.get(sweep.material) is some(region) {
-      rejection == :outside(sweep.material, sweep.strain_ppm, region)
+    if regions.get(sweep.material) is some(profile)
+        and profile.region_at(temperature) returns region {
+      rejection is :outside(material, _, strain, bounds)
+        and (material, strain, bounds) == (sweep.material, sweep.strain_ppm, region)
     }
   }
 
   :frequency(sweep) = self else return none
-  region = regions.get(sweep.material) else return :unmeasured(sweep.material)
+  profile = regions.get(sweep.material) else return :unmeasured(sweep.material)
+  region = profile.region_at(temperature) catch gap { return :no_region(sweep.material, gap) }
   if region.contains(sweep.strain_ppm) { return none }
-  :outside(sweep.material, sweep.strain_ppm, region)
+
+  shown = if profile.depends_on_temperature() { temperature } else { none }
+  :outside(sweep.material, shown, sweep.strain_ppm, region)
 }
