@@ -72,7 +72,8 @@ claim before file_changes.Snapshot.replace_if_unchanged(_, path, _, _) {
 // Edits a rheometer test protocol. Once it has started, type help for the commands.
 data Options {
   protocol: cli.File,  // the protocol, which the first save creates
-  sweeps: cli.File,  // measured amplitude sweeps, as CSV: material,strain_ppm,storage_modulus_pa
+  // measured amplitude sweeps, as CSV: material,strain_ppm,storage_modulus_pa[,temperature_c]
+  sweeps: cli.File,
   tolerance: Tolerance,  // how far the modulus may stray from its first value in the linear region
 }
 

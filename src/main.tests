@@ -1,9 +1,13 @@
 // These tests run the real main on a simulated machine.
 import io
+import json
 import server/scenarios {
   CommandResult, HostProcess, becomes_true, check_all_or_nothing, main_host, read_file, remove_file,
   run_command, start_command, write_file,
 }
+import ./protocol { Protocol }
+import ./samples { conditioning_at }
+import ./step { Step }
 
 // At 5%, gel's region is 100 to 10000 ppm and wax's is 10 to 50 ppm.
 const sweeps = """
@@ -752,6 +756,146 @@ test "the editor isn't opened for a step that can't be there, or if none is set"
     expect run_command("EDITOR= {usual}", input: "edit 1").stderr
       == lines(["error: set VISUAL or EDITOR to your editor's command, and start again", stopped])
     expect read_file("shown/1") is none
+  })
+}
+
+// At 5%, gel's regions are 50 to 90 ppm at -5 C, 100 to 10000 at 25 C, 200 to 1000 at 80 C and 1000
+// to 5000 at 100 C. Wax's is 10 to 500 ppm at 25 C.
+const by_temperature = """
+  material,temperature_c,strain_ppm,storage_modulus_pa
+  wax,25,10,5000
+  gel,80,200,100
+  gel,80,1000,96
+  gel,80,10000,60
+  gel,25,100,1000
+  gel,25.00,1000,990
+  gel,25,10000,950
+  gel,25,100000,400
+  gel,100,1000,10
+  gel,100,5000,10.5
+  gel,100,50000,3
+  gel,-5,50,9000
+  gel,-5,90,8900
+  gel,-5,1000,5000
+  wax,25,500,4900
+  """
+
+// The measurements have temperatures, and the protocol has these steps.
+fn in_heated_lab(steps: [Step], scene: fn()) {
+  in_lab(() => {
+    write_file("sweeps.csv", by_temperature)
+    write_file("p.json", "\{\"steps\": {json.encode(Protocol { steps }.numbered())}}")
+    scene()
+  })
+}
+
+fn gel(strain: Int) -> Step { samples.frequency("gel", strain) }
+
+fn listed_gel(strain: Int) -> Text { frequency.replace("5000", "{strain}") }
+
+const unset = "no conditioning step before it sets the temperature"
+
+fn too_hot(strain: Int, temperature: Int) -> Text {
+  "{strain} ppm is outside the linear region of gel at {temperature} C, 200 to 1000 ppm"
+}
+
+test "regions lists each amplitude sweep, by name and then by temperature" with scenarios {
+  in_heated_lab([], () => {
+    expect type_in("regions") == CommandResult {
+      stdout: lines([
+        "Opened 0 steps.",
+        "gel at -5 C: 50 to 90 ppm",
+        "gel at 25 C: 100 to 10000 ppm",
+        "gel at 80 C: 200 to 1000 ppm",
+        "gel at 100 C: 1000 to 5000 ppm",
+        "wax at 25 C: 10 to 500 ppm",
+      ]),
+    }
+  })
+}
+
+test "it doesn't start with a blank temperature, or two that would split a sweep" with scenarios {
+  in_heated_lab([], () => {
+    (row, reason): (Text, Text) = each(
+      (
+        "wax,,100,5000",
+        "temperature_c must be a number from -273.15 up, with at most 2 decimal places",
+      ),
+      ("gel,24.01,5000,800", "gel at 24.01 C is less than 1 C from the 25 C on line 6"),
+    )
+    write_file("sweeps.csv", by_temperature + "\n{row}")
+    expect type_in("regions")
+      == CommandResult { exit_code: 2, stderr: "oscillate: sweeps.csv: line 17: {reason}\n" }
+  })
+}
+
+test "opening, list and save judge each sweep at its own temperature" with scenarios {
+  wax = samples.frequency("wax", 500)
+  verdicts: List<(Step, Text?)> = [
+    (samples.frequency("oil", 300), "no amplitude sweep has been measured for oil"),
+    (gel(5000), unset),
+    (conditioning_at(25), none),
+    (samples.amplitude("gel"), none),
+    (gel(10_000), none),
+    (wax, none),
+    (conditioning_at(40), none),
+    (gel(200), none),
+    (gel(5000), too_hot(5000, 40)),
+    (wax, "wax has no linear region at 40 C: it was measured only at 25 C"),
+    (conditioning_at(10), none),
+    (gel(90), "gel has no linear region at 10 C: those at -5 and 25 C don't overlap"),
+    (conditioning_at(100.5), none),
+    (gel(1000), "gel has no linear region at 100.5 C: it was measured from -5 to 100 C"),
+  ]
+
+  var stdout = "Opened 14 steps.\n", stderr = ""
+  for index, (step, verdict) in verdicts {
+    stdout.add("{index + 1}. {step.summary()}")
+    if verdict is some(reason) {
+      stdout.add(" [rejected: {reason}]")
+      stderr.add("warning: step {index + 1}: {reason}\n")
+    }
+
+    stdout.add("\n")
+  }
+
+  stderr.add(lines([
+    "error: not saved: step 1: no amplitude sweep has been measured for oil",
+    stopped,
+  ]))
+  in_heated_lab(verdicts.map(((step, _)) => step), () => {
+    expect type_in("list\nsave") == CommandResult { exit_code: 1, stdout, stderr }
+  })
+}
+
+test "a draft is judged at the place that it will take" with scenarios {
+  in_heated_lab([conditioning_at(25), gel(500), conditioning_at(80), gel(500)], () => {
+    will_type([gel_at(5000)])
+    (command, verdict): (Text, Text?) = each(
+      ("insert 1 frequency", unset),
+      ("insert 2 frequency", none),
+      ("insert 3 frequency", none),
+      ("insert 4 frequency", too_hot(5000, 80)),
+      ("insert frequency", too_hot(5000, 80)),
+      ("edit 2", none),
+      ("edit 4", too_hot(5000, 80)),
+    )
+    result = type_in("{command}\n{if verdict is none { "" } else { "n" }}\nsave")
+    expect result.exit_code == 0
+    expect result.stderr == (verdict.map(reason => lines(["rejected: {reason}", question])) else "")
+    expect result.stdout.contains(frequency) == (verdict is none)
+  })
+}
+
+test "a save goes by temperatures that were added while the protocol was open" with scenarios {
+  in_heated_lab([conditioning_at(40), gel(5000)], () => {
+    write_file("sweeps.csv", sweeps)
+    run = start_at_terminal()
+    write_file("sweeps.csv", by_temperature)
+    expect enter(run, each("save", "save!")) == "error: not saved: step 2: {too_hot(5000, 40)}\n"
+
+    write_file("sweeps.csv", by_temperature + "\ngel,40,100,500\ngel,40,5000,490")
+    expect enter(run, "save") == "Saved 2 steps.\n"
   })
 }
 

@@ -1,10 +1,11 @@
-// Reads the lab's amplitude sweeps, and finds each material's linear region.
+// Reads the lab's amplitude sweeps, and finds each material's linear regions.
 import csv
 import unicode
 import ./profile { Profile }
-import ./region { Modulus, Strain, Sweep, Tolerance }
+import ./region { Modulus, Region, Strain, Sweep, Tolerance }
+import ./set_points { SetPoint, SetPoints }
 import ./spelling { LookAlike, Names }
-import ./temperature { Celsius, degrees }
+import ./temperature { Celsius, celsius_rule, degrees, read_celsius }
 
 // A name has to come back unchanged from a line of a step's settings, and be safe to print.
 pub type Material = Text
@@ -18,39 +19,51 @@ fn is_name(text: Str) -> Bool {
 
 pub type Regions = Map<Text, Profile>
 
-// The modulus is read as text, since instruments write 1.2e3, which csv doesn't take for a Decimal.
-data Point { material: Material, strain_ppm: Strain, storage_modulus_pa: Text }
+// One material's amplitude sweeps, by temperature. Without that column there's one, under none.
+type Sweeps = Map<Celsius?, Sweep>
+
+// Decimals are read as text, since instruments write 1.2e3, which csv doesn't take for one.
+data Point {
+  material: Material,
+  temperature_c: Text?,
+  strain_ppm: Strain,
+  storage_modulus_pa: Text,
+}
+
 Point is csv.Csv
 
 pub type Unusable =
   | bad_modulus(line: Int)
-  | repeated(line: Int, material: Text, strain: Int)
+  | bad_temperature(line: Int)
+  | repeated(line: Int, sweep: Text, strain: Int)
+  | too_close(line: Int, sweep: Text, earlier: SetPoint)
   | look_alike(line: Int, material: Text, earlier: LookAlike)
-  | no_plateau(material: Text)
+  | no_plateau(sweep: Text)
 
 pub Unusable is Shown {
   fn text(self) -> Text {
     match self {
       :bad_modulus(line) =>
         "line {line}: storage_modulus_pa must be a number below 9e12, with at most 6 decimal places"
-      :repeated(line, material, strain) =>
-        "line {line}: {material} already has a point at {strain} ppm"
+      :bad_temperature(line) => "line {line}: temperature_c must be {celsius_rule}"
+      :repeated(line, sweep, strain) => "line {line}: {sweep} already has a point at {strain} ppm"
+      :too_close(line, sweep, earlier) => "line {line}: {sweep} is less than 1 C from the "
+        + "{degrees(earlier.temperature)} C on line {earlier.line}"
       :look_alike(
         line, material, earlier,
       ) => "line {line}: {material} looks like the name on line {earlier.line}, "
         + if earlier.has_other_case { "apart from its case" } else { "but has other characters" }
-      :no_plateau(material) => "the modulus of {material} at its lowest strain must be above 0"
+      :no_plateau(sweep) => "the modulus of {sweep} at its lowest strain must be above 0"
     }
   }
 }
 
 pub fn read_regions(text: Str, tolerance: Tolerance) -> Regions {
-  // Each material that was measured has the region of its own sweep, and no other has a region.
+  // Each material that was measured has the regions of its own sweeps, and no other has any.
   claim if succeeds {
-    last read_sweeps(text) returned sweeps and every material: Text {
-      if sweeps.get(material) is some(sweep) {
-        result.has(material)
-          and region.linear_region(sweep, tolerance) == result[material].regions.get(none)
+    last read_sweeps(text) returned measured and every material: Text {
+      if measured.get(material) is some(sweeps) {
+        result.has(material) and is_profile_of(result[material], sweeps, tolerance)
       } else {
         not result.has(material)
       }
@@ -58,24 +71,55 @@ pub fn read_regions(text: Str, tolerance: Tolerance) -> Regions {
   }
 
   var regions = Regions()
-  for material, sweep in read_sweeps(text) {
-    found = region.linear_region(sweep, tolerance) else fail Unusable.no_plateau(material)
-    regions[material] = Profile(Map.of_pairs([(none, found)]))
+  for material, sweeps in read_sweeps(text) {
+    regions[material] = profile_of(material, sweeps, tolerance)
   }
 
   regions
 }
 
-fn read_sweeps(text: Str) -> Map<Text, Sweep> {
-  // Each point that's read is in its own material's sweep.
+spec fn is_profile_of(profile: Profile, sweeps: Sweeps, tolerance: Tolerance) -> Bool {
+  every temperature: Celsius? {
+    if sweeps.get(temperature) is some(sweep) {
+      profile.regions.has(temperature)
+        and region.linear_region(sweep, tolerance) == profile.regions[temperature]
+    } else {
+      not profile.regions.has(temperature)
+    }
+  }
+}
+
+fn profile_of(material: Str, sweeps: Sweeps, tolerance: Tolerance) -> Profile {
+  claim if succeeds { is_profile_of(result, sweeps, tolerance) }
+
+  var regions = Map<Celsius?, Region>()
+  for temperature, sweep in sweeps {
+    regions[temperature] = region.linear_region(sweep, tolerance)
+      else fail Unusable.no_plateau(label(material, temperature))
+  }
+
+  Profile(regions)
+}
+
+fn read_sweeps(text: Str) -> Map<Text, Sweeps> {
+  // Each point that's read is in the sweep of its own material and temperature.
   claim if succeeds {
     every csv.Reader.decode<Point>(_, _) returned point { has_point(result, point) }
   }
 
   // A sweep has no other points.
   claim if succeeds {
-    every material, sweep in result {
-      every strain, _ in sweep { was_read(material, strain) }
+    every material, sweeps in result {
+      every temperature, sweep in sweeps {
+        every strain, _ in sweep { was_read(material, temperature, strain) }
+      }
+    }
+  }
+
+  // A sweep that holds at every temperature is never mixed in with those that have one.
+  claim if succeeds {
+    last has_temperature_column returned has_column and every _, sweeps in result {
+      every temperature, _ in sweeps { (temperature is not none) == has_column }
     }
   }
 
@@ -86,36 +130,58 @@ fn read_sweeps(text: Str) -> Map<Text, Sweep> {
       and csv.Reader.decode<Point>.calls.size == csv.Reader.next.calls.size - 2
   }
 
-  var sweeps = Map<Text, Sweep>(), rows = csv.named_reader(text, ','), names = Names()
+  var measured = Map<Text, Sweeps>(), rows = csv.named_reader(text, ',')
+  var names = Names(), set_points = SetPoints()
+  has_column = has_temperature_column(rows.names)
+  options = csv.RecordOptions { trim_cells: true, allow_missing: ["temperature_c"] }
   while rows.next() {
-    point = rows.decode<Point>(csv.RecordOptions { trim_cells: true })
+    point = rows.decode<Point>(options)
     modulus = Modulus.read(point.storage_modulus_pa) else fail Unusable.bad_modulus(rows.line)
+    temperature = point.temperature()
+    if (temperature is not none) != has_column { fail Unusable.bad_temperature(rows.line) }
 
     // A row that went to a look-alike would be missed by its material, and might widen its region.
-    if not sweeps.has(point.material) and names.add(point.material, rows.line) is some(earlier) {
+    if not measured.has(point.material) and names.add(point.material, rows.line) is some(earlier) {
       fail Unusable.look_alike(rows.line, point.material, earlier)
     }
 
-    edit sweep = sweeps.get_or_insert(point.material, Sweep())
+    edit sweeps = measured.get_or_insert(point.material, Sweeps())
+    if temperature is some(set)
+        and not sweeps.has(set)
+        and set_points.add(point.material, set, rows.line) is some(earlier) {
+      fail Unusable.too_close(rows.line, label(point.material, set), earlier)
+    }
+
+    edit sweep = sweeps.get_or_insert(temperature, Sweep())
     if sweep.has(point.strain_ppm) {
-      fail Unusable.repeated(rows.line, point.material, point.strain_ppm)
+      fail Unusable.repeated(rows.line, label(point.material, temperature), point.strain_ppm)
     }
 
     sweep[point.strain_ppm] = modulus
   }
 
-  sweeps
+  measured
 }
 
-spec fn has_point(sweeps: Map<Text, Sweep>, point: Point) -> Bool {
-  sweeps.get(point.material) is some(sweep)
+// A Point can't tell a blank cell from a missing column. This trims the names as csv does.
+fn has_temperature_column(names: [Text]) -> Bool {
+  names.any(name => name.trim_chars(blank) == "temperature_c")
+}
+
+const blank = ascii_set(" \t")
+
+fn Point.temperature(self) -> Celsius? { read_celsius(try @temperature_c) }
+
+spec fn has_point(measured: Map<Text, Sweeps>, point: Point) -> Bool {
+  measured.get(point.material) is some(sweeps)
+    and sweeps.get(point.temperature()) is some(sweep)
     and sweep.get(point.strain_ppm) is some(modulus)
     and Modulus.read(point.storage_modulus_pa) == modulus
 }
 
-spec fn was_read(material: Str, strain: Int) -> Bool {
+spec fn was_read(material: Str, temperature: Celsius?, strain: Int) -> Bool {
   any csv.Reader.decode<Point>(_, _) returned point {
-    point.material == material and point.strain_ppm == strain
+    point.material == material and point.temperature() == temperature and point.strain_ppm == strain
   }
 }
 
@@ -124,8 +190,18 @@ pub fn label(material: Str, temperature: Celsius?) -> Text {
   if temperature is some(set) { "{material} at {degrees(set)} C" } else { material }
 }
 
-// Returns a line for each material, in order of name.
+// Returns a line for each amplitude sweep, in order of name and then of temperature.
 pub fn describe(regions: Regions) -> List<Text> {
   if regions.is_empty() { return ["No material has been measured."] }
-  regions.keys().sorted().map(material => "{material}: {regions[material].regions[none].bounds()}")
+
+  var lines = List<Text>()
+  for material in regions.keys().sorted() {
+    profile = regions[material]
+    if profile.regions.get(none) is some(region) { lines.push("{material}: {region.bounds()}") }
+    for temperature in profile.temperatures {
+      lines.push("{label(material, temperature)}: {profile.regions[temperature].bounds()}")
+    }
+  }
+
+  lines
 }

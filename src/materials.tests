@@ -59,6 +59,62 @@ test "a bad cell is refused with its line and column, and is never rounded" {
   expect message.contains("line 2") and message.contains(column)
 }
 
+const with_temperatures = "material,temperature_c,strain_ppm,storage_modulus_pa\n"
+
+test "a material's rows at one temperature are one sweep, however that's written" {
+  rows =
+    "gel,100,10,5\ngel,25,10,100\ngel,25.00,30,100\ngel,-5,7,1\ngel, 2.5e1 ,20,50\ngel,100,30,5\n"
+  expect described(with_temperatures + rows)
+    == "gel at -5 C: 7 to 7 ppm; gel at 25 C: 10 to 10 ppm; gel at 100 C: 10 to 30 ppm"
+}
+
+test "the rules for points apply to each sweep" {
+  expect described(with_temperatures + "gel,25,10,5\ngel,80,10,5\ngel,25.0,10,6\n")
+    == "line 4: gel at 25 C already has a point at 10 ppm"
+  expect described(with_temperatures + "gel,25,10,5\ngel,80,20,0\n")
+    == "the modulus of gel at 80 C at its lowest strain must be above 0"
+  expect described(with_temperatures + "gel,25,10,5\nGel,80,10,5\n")
+    == "line 3: Gel looks like the name on line 2, apart from its case"
+}
+
+test "a temperature that's blank, or wouldn't do for a conditioning step, makes a bad row" {
+  heading = with_temperatures.replace("temperature_c", each("temperature_c", " temperature_c\t"))
+  cell = each("", " ", `""`, "-273.16", "25.001", "warm", "1e17")
+  expect described(heading + "gel,{cell},10,5\n")
+    == "line 2: temperature_c must be a number from -273.15 up, with at most 2 decimal places"
+}
+
+test "a column of temperatures by any other name is ignored" {
+  name = each("temperature", "Temperature_C", "temperature c", "temperature_c\u{a0}")
+  heading = with_temperatures.replace("temperature_c", name)
+  expect described(heading + "gel,25,10,5\ngel,80,20,5\ngel,,30,5\n") == "gel: 10 to 30 ppm"
+}
+
+test "two temperatures of one material that are under 1 C apart are refused, with both lines" {
+  expect described(with_temperatures + "gel,25,100,1000\ngel,25,1000,990\ngel,24.01,5000,800\n")
+    == "line 4: gel at 24.01 C is less than 1 C from the 25 C on line 2"
+  expect described(with_temperatures + "gel,25,10,5\ngel,26,10,5\nwax,25.5,10,5\n")
+    == "gel at 25 C: 10 to 10 ppm; gel at 26 C: 10 to 10 ppm; wax at 25.5 C: 10 to 10 ppm"
+}
+
+type Hundredths = Int where -300 <= it <= 300
+
+test "temperatures are refused just if some two are too close, in any order" (
+  offsets: List<Hundredths>,
+) {
+  center = each(-27_015, 0, Int.max_value() - 300)
+  var text: Text = with_temperatures
+  for index, offset in offsets { text.add("gel,{center + offset}e-2,{index + 1},5\n") }
+
+  are_too_close = offsets.any(one => offsets.any(other => 0 < one - other < 100))
+  if are_too_close {
+    expect read_regions(text, 5) fails Unusable.too_close(_, _, _)
+  } else {
+    expect describe(read_regions(text, 5)).count(line => line.starts_with("gel"))
+      == Set.of(offsets).size
+  }
+}
+
 // The middle row is where the modulus strays, so without it the region would reach 30 ppm.
 fn expect_refused(name: Str, disguised: Str) {
   for (usual, odd) in [(name, disguised), (disguised, name)] {
