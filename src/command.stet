@@ -1,9 +1,11 @@
 // The commands that the technician types.
 import ./step { Kind }
+import ./temperature { Celsius, read_celsius }
 
 pub type Command =
   | list
   | regions
+  | regions_at(Celsius)
   | insert(number: Int?, kind: Kind)
   | change(Int)
   | move(source: Int, target: Int)
@@ -14,7 +16,8 @@ pub type Command =
 
 pub const help = """
   list             list the steps
-  regions          list each material's linear region
+  regions          list each amplitude sweep's linear region
+  regions at T     list each material's linear region at T degrees Celsius
   insert [N] KIND  write a new step N, or a last one; KIND is conditioning, amplitude or frequency
   edit N           open step N in your editor
   move N TO        move step N, so that it becomes step TO
@@ -36,6 +39,7 @@ pub fn parse(line: Str) -> Command? {
     [] => none
     ["list"] => :list
     ["regions"] => :regions
+    ["regions", "at", word] => :regions_at(read_celsius(word) else fail NotUnderstood {})
     ["insert", kind] => :insert(none, step_kind(kind))
     ["insert", number, kind] => :insert(step_number(number), step_kind(kind))
     ["edit", number] => :change(step_number(number))
@@ -61,6 +65,7 @@ fn step_number(word: Str) -> Int {
 expect parse("  move 3\t1 ") == :move(3, 1)
 expect parse("insert 2 frequency") == :insert(2, :frequency)
 expect parse("insert amplitude") == :insert(none, :amplitude)
+expect parse("regions at -37.50") == :regions_at(-37.5)
 expect parse(" ") is none
 
 test "a line with a word too many, too few or wrong is no command" {
@@ -73,6 +78,11 @@ test "a line with a word too many, too few or wrong is no command" {
     "save as",
     "insert 1",
     "insert creep",
+    "regions at",
+    "regions 25",
+    "regions at 25 C",
+    "regions at -273.16",
+    "regions at 25.001",
   )
   expect parse(line) fails NotUnderstood {}
 }

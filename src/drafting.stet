@@ -51,7 +51,12 @@ pub fn draft_step(
   claim fails == (technician.edit_text failed _ or technician.wants_to_edit_again failed _)
 
   heading = "Step {number} ({kind.name}). To abandon this edit, delete every line."
-  footer = if kind is :frequency { ["Linear regions:"] + materials.describe(regions) } else { [] }
+  footer = if kind is :frequency {
+    ["Linear regions:"] + materials.describe_at(regions, temperature)
+  } else {
+    []
+  }
+
   var draft = technician.edit_text(notes([heading]) + settings + notes(footer))
   if form.setting_lines(draft) == form.setting_lines(settings) { return none }
 

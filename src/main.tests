@@ -131,8 +131,10 @@ test "a misnumbered protocol isn't opened, and is left as it is" with scenarios 
 
 test "help lists every command" with scenarios {
   in_lab(() => {
-    listed = type_in("help").stdout.lines()[1..].map(line => Text(line.cut(' ').0))
-    expect listed == ["list", "regions", "insert", "edit", "move", "delete", "save", "quit", "help"]
+    help = type_in("help").stdout
+    listed = help.lines()[1..].map(line => Text(line.cut(' ').0))
+    expect listed.join(" ") == "list regions regions insert edit move delete save quit help"
+    expect help.contains("\nregions at T ")
   })
 }
 
@@ -811,6 +813,77 @@ test "regions lists each amplitude sweep, by name and then by temperature" with 
         "wax at 25 C: 10 to 500 ppm",
       ]),
     }
+  })
+}
+
+test "regions at T gives each material's region there, if T could be a temperature" with scenarios {
+  in_heated_lab([], () => {
+    asked = ["25.0", "37.50", "90", "10", "-5.01", "-300"].map(word => "regions at {word}")
+    expect type_in(lines(asked) + "regions") == CommandResult {
+      exit_code: 1,
+      stdout: """
+        Opened 0 steps.
+        gel at 25 C: 100 to 10000 ppm
+        wax at 25 C: 10 to 500 ppm
+        gel at 37.5 C: 200 to 1000 ppm
+        wax at 37.5 C: none
+        gel at 90 C: 1000 to 1000 ppm
+        wax at 90 C: none
+        gel at 10 C: none
+        wax at 10 C: none
+        gel at -5.01 C: none
+        wax at -5.01 C: none
+
+        """,
+      stderr: lines(["error: that isn't a command; type help for the list", stopped]),
+    }
+  })
+}
+
+test "the temperatures may be in any column, and just 1 C apart" with scenarios {
+  in_heated_lab([], () => {
+    write_file(
+      "sweeps.csv",
+      """
+        strain_ppm,storage_modulus_pa,material,temperature_c
+        100,1000,gel,25
+        1000,990,gel,25
+        100,900,gel,26
+        1000,700,gel,26
+        100,5000,wax,25.5
+        """,
+    )
+    expect type_in("regions\nregions at 25.5") == CommandResult {
+      stdout: lines([
+        "Opened 0 steps.",
+        "gel at 25 C: 100 to 1000 ppm",
+        "gel at 26 C: 100 to 100 ppm",
+        "wax at 25.5 C: 100 to 100 ppm",
+        "gel at 25.5 C: 100 to 100 ppm",
+        "wax at 25.5 C: 100 to 100 ppm",
+      ]),
+    }
+  })
+}
+
+test "without the column, regions at T prints what regions does" with scenarios {
+  in_lab(() => {
+    expect type_in("regions at 80") == type_in("regions")
+    expect type_in("regions at -300").exit_code == 1
+  })
+}
+
+test "a draft's notes give the regions at its place's temperature, or say that none is set"
+    with scenarios {
+  in_heated_lab([gel(500), conditioning_at(40), conditioning_at(25)], () => {
+    will_type([":q"])
+    (command, regions): (Text, Text) = each(
+      ("edit 1", "No temperature is set, since no conditioning step comes before this one."),
+      ("insert 3 frequency", "gel at 40 C: 200 to 1000 ppm\n#: wax at 40 C: none"),
+      ("insert frequency", "gel at 25 C: 100 to 10000 ppm\n#: wax at 25 C: 10 to 500 ppm"),
+    )
+    expect type_in(command).exit_code == 0
+    expect (read_file("shown/1") else "").ends_with("\n#: Linear regions:\n#: {regions}\n")
   })
 }
 

@@ -21,7 +21,9 @@ test "a yielded sample's modulus may be negative, but not its first" {
 }
 
 test "a lab may have measured nothing yet" {
-  expect described(each("", header)) == "No material has been measured."
+  text = each("", header, with_temperatures)
+  expect described(text) == "No material has been measured."
+  expect describe_at(read_regions(text, 5), each(none, 25)) == ["No material has been measured."]
 }
 
 test "a second point at one strain is refused" {

@@ -27,6 +27,11 @@ pub fn Profile.new(take regions: Map<Celsius?, Region>) -> Profile {
 
 pub fn Profile.depends_on_temperature(self) -> Bool { not @regions.has(none) }
 
+// Returns the temperature to show beside a region, which is none if it holds at every one.
+pub fn Profile.shown(self, temperature: Celsius?) -> Celsius? {
+  if @depends_on_temperature() { temperature } else { none }
+}
+
 // These are the nearest measured temperatures on each side. If this one was measured, it's both.
 spec fn Profile.are_nearest(self, below: Celsius, temperature: Celsius, above: Celsius) -> Bool {
   @regions.has(below)

@@ -151,6 +151,9 @@ pub fn Session.run(edit self, typed: Command) -> Next {
   match typed {
     :list => @list()
     :regions => for line in materials.describe(@measurements.regions) { Console.print(line) }
+    :regions_at(temperature) => {
+      for line in materials.describe_at(@measurements.regions, temperature) { Console.print(line) }
+    }
     :insert(number, kind) => @insert(number else (@protocol.steps.size + 1), kind)
     :change(number) => @change(number)
     :move(source, target) => {
@@ -178,7 +181,7 @@ spec fn is_in_range(typed: Command, last: Int) -> Bool {
     :insert(number, _) => 1 <= (number else 1) <= last + 1
     :change(number) | :delete(number) => 1 <= number <= last
     :move(source, target) => 1 <= source <= last and 1 <= target <= last
-    :list | :regions | :save(_) | :quit(_) | :help => true
+    :list | :regions | :regions_at(_) | :save(_) | :quit(_) | :help => true
   }
 }
 
@@ -191,7 +194,7 @@ spec fn is_carried_out(typed: Command, was: [Step], now: [Step]) -> Bool {
       last draft_step returned some(step) and now == was[..number - 1] + [step] + was[number..]
     :move(source, target) => now == with_step(without_step(was, source), target, was[source - 1])
     :delete(number) => now == without_step(was, number)
-    :list | :regions | :save(_) | :quit(_) | :help => now == was
+    :list | :regions | :regions_at(_) | :save(_) | :quit(_) | :help => now == was
   }
 }
 

@@ -105,7 +105,5 @@ pub fn Step.rejection(self, regions: Regions, temperature: Celsius?) -> Rejectio
   profile = regions.get(sweep.material) else return :unmeasured(sweep.material)
   region = profile.region_at(temperature) catch gap { return :no_region(sweep.material, gap) }
   if region.contains(sweep.strain_ppm) { return none }
-
-  shown = if profile.depends_on_temperature() { temperature } else { none }
-  :outside(sweep.material, shown, sweep.strain_ppm, region)
+  :outside(sweep.material, profile.shown(temperature), sweep.strain_ppm, region)
 }
