@@ -972,6 +972,82 @@ test "a save goes by temperatures that were added while the protocol was open" w
   })
 }
 
+fn hot_then_cool() -> List<Step> {
+  [conditioning_at(80), gel(500), conditioning_at(25), gel(5000)]
+}
+
+test "a deletion that leaves a sweep too hot is carried out with a warning, and blocks the save"
+    with scenarios {
+  in_heated_lab(hot_then_cool(), () => {
+    opened = read_file("p.json")
+    reason = too_hot(5000, 80)
+    expect type_in("delete 3\nlist\nsave\n") == CommandResult {
+      exit_code: 1,
+      stdout: lines([
+        "Opened 4 steps.",
+        "Deleted step 3: {conditioning}",
+        "1. conditioning at 80 C for 60 s",
+        "2. {listed_gel(500)}",
+        "3. {frequency} [rejected: {reason}]",
+      ]),
+      stderr: lines(["warning: step 3: {reason}", "error: not saved: step 3: {reason}", stopped]),
+    }
+
+    expect read_file("p.json") == opened
+  })
+}
+
+test "a script carries on after a warning, and can save once the sweeps are put right"
+    with scenarios {
+  in_heated_lab(hot_then_cool(), () => {
+    expect type_in("move 4 2\nlist\nmove 4 1\nmove 3 2\nlist\nsave\nquit\n") == CommandResult {
+      stdout: lines([
+        "Opened 4 steps.",
+        "Step 4 is now step 2.",
+        "1. conditioning at 80 C for 60 s",
+        "2. {frequency} [rejected: {too_hot(5000, 80)}]",
+        "3. {listed_gel(500)}",
+        "4. {conditioning}",
+        "Step 4 is now step 1.",
+        "Step 3 is now step 2.",
+        "1. {conditioning}",
+        "2. {frequency}",
+        "3. conditioning at 80 C for 60 s",
+        "4. {listed_gel(500)}",
+        "Saved 4 steps.",
+      ]),
+      stderr: "warning: step 2: {too_hot(5000, 80)}\n",
+    }
+
+    // Without the column, a sweep needs no temperature.
+    write_file("sweeps.csv", sweeps)
+    expect type_in("delete 1\nlist\nsave\nquit\n") == CommandResult {
+      stdout: lines([
+        "Opened 4 steps.",
+        "Deleted step 1: {conditioning}",
+        "1. {frequency}",
+        "2. conditioning at 80 C for 60 s",
+        "3. {listed_gel(500)}",
+        "Saved 3 steps.",
+      ]),
+    }
+  })
+}
+
+test "a conditioning step that's inserted or edited needs no question, and its warnings follow it"
+    with scenarios {
+  in_heated_lab([conditioning_at(25), gel(5000), gel(500), gel(100)], () => {
+    will_type(["temperature_c = 40\nduration_s = 60"])
+    (command, done, first) =
+      each(("edit 1", "Changed step 1", 2), ("insert 2 conditioning", "Inserted step 2", 3))
+    expect enter(start_at_terminal(), command) == lines([
+      "{done}: conditioning at 40 C for 60 s",
+      "warning: step {first}: {too_hot(5000, 40)}",
+      "warning: step {first + 2}: {too_hot(100, 40)}",
+    ])
+  })
+}
+
 // Types the keys, and waits for the terminal to show the text after what it showed before.
 fn press(run: HostProcess, keys: Str, expected: Str) {
   shown = run.terminal_output().size

@@ -1,5 +1,6 @@
 // A protocol that's being edited, and what each command does to it.
 import io
+import ./change { Change }
 import ./command { Command }
 import ./drafting { draft_step }
 import ./form
@@ -61,9 +62,11 @@ pub fn Session.start(take file: ProtocolFile, take measurements: Measurements) -
     )
   }
 
-  for step in rejected_steps(protocol, measurements.regions) { io.print_error("warning: {step}") }
+  for step in rejected_steps(protocol, measurements.regions) { warn(step) }
   Session { protocol, saved: protocol, file, measurements }
 }
+
+fn warn(step: RejectedStep) { io.print_error("warning: {step}") }
 
 fn count(protocol: Protocol) -> Text { protocol.steps.size.with_noun("step", "steps") }
 
@@ -156,14 +159,10 @@ pub fn Session.run(edit self, typed: Command) -> Next {
     }
     :insert(number, kind) => @insert(number else (@protocol.steps.size + 1), kind)
     :change(number) => @change(number)
-    :move(source, target) => {
-      @protocol.move(source, target)
-      Console.print("Step {source} is now step {target}.")
-    }
+    :move(source, target) => @apply(:move(source, target), "Step {source} is now step {target}.")
     :delete(number) => {
       summary = @protocol.get(number).summary()
-      @protocol.delete(number)
-      Console.print("Deleted step {number}: {summary}")
+      @apply(:delete(number), "Deleted step {number}: {summary}")
     }
     :save(overwrites) => @save(overwrites)
     :quit(discards) => {
@@ -217,15 +216,19 @@ fn Session.draft(self, number: Int, kind: Kind, settings: Str) -> Step? {
 fn Session.insert(edit self, number: Int, kind: Kind) {
   @protocol.check_insertion(number)
   step = @draft(number, kind, form.blank(kind)) else return Console.print(unchanged)
-  @protocol.insert(number, step)
-  Console.print("Inserted step {number}: {step.summary()}")
+  @apply(:insert(number, step), "Inserted step {number}: {step.summary()}")
 }
 
 fn Session.change(edit self, number: Int) {
   current = @protocol.get(number)
   step = @draft(number, current.kind(), form.filled(current)) else return Console.print(unchanged)
-  @protocol.replace(number, step)
-  Console.print("Changed step {number}: {step.summary()}")
+  @apply(:replace(number, step), "Changed step {number}: {step.summary()}")
+}
+
+fn Session.apply(edit self, change: Change, confirmation: Str) {
+  rejected = change.apply(edit @protocol, @measurements.regions)
+  Console.print(confirmation)
+  for step in rejected { warn(step) }
 }
 
 fn Session.save(edit self, overwrites: Bool) {
