@@ -25,7 +25,7 @@ pub fn Profile.new(take regions: Map<Celsius?, Region>) -> Profile {
   Profile { regions, temperatures }
 }
 
-pub fn Profile.depends_on_temperature(self) -> Bool { not @regions.has(none) }
+pub fn Profile.depends_on_temperature(self) -> Bool { not @temperatures.is_empty() }
 
 // Returns the temperature to show beside a region, which is none if it holds at every one.
 pub fn Profile.shown(self, temperature: Celsius?) -> Celsius? {
