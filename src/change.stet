@@ -1,6 +1,6 @@
 // Changes a protocol, and finds the frequency sweeps that the change leaves outside their regions.
 import ./materials { Regions, depend_on_temperature }
-import ./protocol { Protocol }
+import ./protocol { Protocol, is_accepted, temperature_before, skip_sweep, without_step }
 import ./protocol_file { RejectedStep }
 import ./step { Step }
 
@@ -13,9 +13,48 @@ pub type Change =
 // Returns the steps that were accepted before the change and aren't after it, by their new numbers.
 // A step that comes with the change isn't judged here, since it was as a draft.
 pub fn Change.apply(self, edit protocol: Protocol, regions: Regions) -> List<RejectedStep> {
+  spec steps = old protocol.steps
+
+  // No sweep is left out.
+  claim if succeeds {
+    every i in 0..protocol.steps.size {
+      if @upsets(i, steps, protocol.steps, regions) {
+        any found in result { found.number == i + 1 }
+      }
+    }
+  }
+
+  // No other step is reported, and each has the reason that it's rejected for now.
+  claim if succeeds {
+    every found in result {
+      spec i = found.number - 1
+      @upsets(i, steps, protocol.steps, regions)
+        and protocol.steps[i].rejection(regions, temperature_before(protocol.steps, i))
+          == found.rejection
+    }
+  }
+
+  claim if succeeds {
+    every i in 1..result.size { result[i - 1].number < result[i].number }
+  }
+
   // This spares most changes a pass over the whole protocol.
   if not (@may_change_temperatures(protocol) and depend_on_temperature(regions)) {
     @make(edit protocol)
+    prove every i in 0..protocol.steps.size { not @upsets(i, steps, protocol.steps, regions) } by {
+      if depend_on_temperature(regions) {
+        match self {
+          :insert(number, _) => skip_sweep(protocol.steps, number, steps)
+          :replace(number, _) => {
+            skip_sweep(steps, number, without_step(steps, number))
+            skip_sweep(protocol.steps, number, without_step(steps, number))
+          }
+          :move(_, _) => {}
+          :delete(number) => skip_sweep(steps, number, protocol.steps)
+        }
+      }
+    }
+
     return []
   }
 
@@ -23,8 +62,20 @@ pub fn Change.apply(self, edit protocol: Protocol, regions: Regions) -> List<Rej
   @make(edit protocol)
   after = protocol.temperatures()
 
+  prove every i in 0..protocol.steps.size {
+    if @origin(i) is some(earlier) {
+      0 <= earlier < steps.size and steps[earlier] == protocol.steps[i]
+    }
+  }
+
   var rejected = List<RejectedStep>()
   for index, step in protocol.steps {
+    invariant every i in 0..index {
+      if @upsets(i, steps, protocol.steps, regions) {
+        any found in rejected { found.number == i + 1 }
+      }
+    }
+
     was = before[@origin(index) else continue]
     if was != after[index]
         and step.rejection(regions, after[index]) is some(rejection)
@@ -34,6 +85,14 @@ pub fn Change.apply(self, edit protocol: Protocol, regions: Regions) -> List<Rej
   }
 
   rejected
+}
+
+// The step that's now at this index was accepted before the change, and no longer is.
+pub spec fn Change.upsets(self, index: Int, was: [Step], now: [Step], regions: Regions) -> Bool {
+  0 <= index < now.size
+    and @origin(index) is some(earlier)
+    and is_accepted(was, earlier, regions)
+    and not is_accepted(now, index, regions)
 }
 
 fn Change.make(self, edit protocol: Protocol) {
@@ -49,7 +108,7 @@ fn Change.may_change_temperatures(self, protocol: Protocol) -> Bool {
   match self {
     :insert(_, step) => step is :conditioning(_)
     :replace(number, step) => step is :conditioning(_) or protocol.get(number) is :conditioning(_)
-    :move(source, _) => protocol.get(source) is not :amplitude(_)
+    :move(_, _) => true
     :delete(number) => protocol.get(number) is :conditioning(_)
   }
 }

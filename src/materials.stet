@@ -135,6 +135,17 @@ fn read_sweeps(text: Str) -> Map<Text, Sweeps> {
   has_column = has_temperature_column(rows.names)
   options = csv.RecordOptions { trim_cells: true, allow_missing: ["temperature_c"] }
   while rows.next() {
+    invariant every csv.Reader.decode<Point>(_, _) returned point { has_point(measured, point) }
+    invariant every material: Text, temperature: Celsius?, strain: Strain {
+      if modulus_at(measured, material, temperature, strain) is not none {
+        was_read(material, temperature, strain)
+      }
+    }
+
+    invariant every material: Text, temperature: Celsius? {
+      if has_sweep(measured, material, temperature) { (temperature is not none) == has_column }
+    }
+
     point = rows.decode<Point>(options)
     modulus = Modulus.read(point.storage_modulus_pa) else fail Unusable.bad_modulus(rows.line)
     temperature = point.temperature()
@@ -145,22 +156,62 @@ fn read_sweeps(text: Str) -> Map<Text, Sweeps> {
       fail Unusable.look_alike(rows.line, point.material, earlier)
     }
 
-    edit sweeps = measured.get_or_insert(point.material, Sweeps())
     if temperature is some(set)
-        and not sweeps.has(set)
+        and not has_sweep(measured, point.material, set)
         and set_points.add(point.material, set, rows.line) is some(earlier) {
       fail Unusable.too_close(rows.line, label(point.material, set), earlier)
     }
 
-    edit sweep = sweeps.get_or_insert(temperature, Sweep())
-    if sweep.has(point.strain_ppm) {
+    if not add_point(edit measured, point.material, temperature, point.strain_ppm, modulus) {
       fail Unusable.repeated(rows.line, label(point.material, temperature), point.strain_ppm)
     }
-
-    sweep[point.strain_ppm] = modulus
   }
 
   measured
+}
+
+fn has_sweep(measured: Map<Text, Sweeps>, material: Str, temperature: Celsius?) -> Bool {
+  measured.get(material) is some(sweeps) and sweeps.has(temperature)
+}
+
+// Returns false if that sweep already has a point at that strain.
+fn add_point(
+  edit measured: Map<Text, Sweeps>,
+  material: Str,
+  temperature: Celsius?,
+  strain: Strain,
+  modulus: Modulus,
+) -> Bool {
+  claim result == (modulus_at(old measured, material, temperature, strain) is none)
+  claim if result {
+    every m: Text, t: Celsius?, s: Strain {
+      modulus_at(measured, m, t, s)
+        == if m == material and t == temperature and s == strain {
+          modulus
+        } else {
+          modulus_at(old measured, m, t, s)
+        }
+    }
+  }
+
+  claim every m: Text, t: Celsius? {
+    has_sweep(measured, m, t)
+      == (has_sweep(old measured, m, t) or (m == material and t == temperature))
+  }
+
+  edit sweeps = measured.get_or_insert(material, Sweeps())
+  edit sweep = sweeps.get_or_insert(temperature, Sweep())
+  sweep.put(strain, modulus) is none
+}
+
+spec fn modulus_at(
+  measured: Map<Text, Sweeps>,
+  material: Str,
+  temperature: Celsius?,
+  strain: Strain,
+) -> Modulus? {
+  sweeps = try measured.get(material)
+  (try sweeps.get(temperature)).get(strain)
 }
 
 // A Point can't tell a blank cell from a missing column. This trims the names as csv does.
@@ -173,9 +224,7 @@ const blank = ascii_set(" \t")
 fn Point.temperature(self) -> Celsius? { read_celsius(try @temperature_c) }
 
 spec fn has_point(measured: Map<Text, Sweeps>, point: Point) -> Bool {
-  measured.get(point.material) is some(sweeps)
-    and sweeps.get(point.temperature()) is some(sweep)
-    and sweep.get(point.strain_ppm) is some(modulus)
+  modulus_at(measured, point.material, point.temperature(), point.strain_ppm) is some(modulus)
     and Modulus.read(point.storage_modulus_pa) == modulus
 }
 

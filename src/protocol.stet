@@ -133,3 +133,12 @@ pub spec fn with_step(steps: [Step], number: Int, step: Step) -> [Step] {
 pub spec fn without_step(steps: [Step], number: Int) -> [Step] {
   steps[..number - 1] + steps[number..]
 }
+
+// Taking out a step that isn't a conditioning step leaves every other one's temperature as it was.
+pub proof fn skip_sweep(steps: [Step], number: Int, rest: [Step]) {
+  require 1 <= number <= steps.size and steps[number - 1] is not :conditioning(_)
+  require rest == without_step(steps, number)
+  claim every i in 0..steps.size {
+    temperature_before(rest, i) == temperature_before(steps, if i < number { i } else { i + 1 })
+  }
+}

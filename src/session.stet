@@ -6,7 +6,7 @@ import ./drafting { draft_step }
 import ./form
 import ./materials
 import ./measurements { Measurements, Unreadable }
-import ./protocol { Protocol, temperature_before, with_step, without_step }
+import ./protocol { Protocol, is_accepted, temperature_before, with_step, without_step }
 import ./protocol_file { ProtocolFile, RejectedStep, rejected_steps }
 import ./region { percentage }
 import ./step { Kind, Step }
@@ -66,7 +66,11 @@ pub fn Session.start(take file: ProtocolFile, take measurements: Measurements) -
   Session { protocol, saved: protocol, file, measurements }
 }
 
-fn warn(step: RejectedStep) { io.print_error("warning: {step}") }
+fn warn(step: RejectedStep) {
+  claim io.print_error called
+
+  io.print_error("warning: {step}")
+}
 
 fn count(protocol: Protocol) -> Text { protocol.steps.size.with_noun("step", "steps") }
 
@@ -83,6 +87,17 @@ pub fn Session.run(edit self, typed: Command) -> Next {
   // Otherwise it makes just the change that was asked for.
   claim if succeeds and not draft_step returned none {
     is_carried_out(typed, old @protocol.steps, @protocol.steps)
+  }
+
+  // No step goes from accepted to rejected without a warning that gives its new number.
+  claim if succeeds and not draft_step returned none {
+    every number in 1..=(old @protocol.steps.size) {
+      if new_number(typed, number) is some(now)
+          and is_accepted(old @protocol.steps, number - 1, old @measurements.regions)
+          and not is_accepted(@protocol.steps, now - 1, old @measurements.regions) {
+        was_warned(now)
+      }
+    }
   }
 
   // A command is refused for a number that's out of range. Apart from save and quit, nothing else
@@ -197,6 +212,23 @@ spec fn is_carried_out(typed: Command, was: [Step], now: [Step]) -> Bool {
   }
 }
 
+// The number that a step has after the command, or none if it was deleted.
+spec fn new_number(typed: Command, number: Int) -> Int? {
+  match typed {
+    :insert(some(added), _) if added <= number => number + 1
+    :delete(deleted) if deleted == number => none
+    :delete(deleted) if deleted < number => number - 1
+    :move(source, target) if source == number => target
+    :move(source, target) if source < number <= target => number - 1
+    :move(source, target) if target <= number < source => number + 1
+    else => number
+  }
+}
+
+spec fn was_warned(number: Int) -> Bool {
+  any warn(step) returned _ { step.number == number }
+}
+
 fn Session.list(self) {
   if @protocol.steps.is_empty() { Console.print("The protocol has no steps.") }
   temperatures = @protocol.temperatures()
@@ -226,9 +258,20 @@ fn Session.change(edit self, number: Int) {
 }
 
 fn Session.apply(edit self, change: Change, confirmation: Str) {
+  spec steps = old @protocol.steps
+  claim if succeeds {
+    every i in 0..@protocol.steps.size {
+      if change.upsets(i, steps, @protocol.steps, @measurements.regions) { was_warned(i + 1) }
+    }
+  }
+
   rejected = change.apply(edit @protocol, @measurements.regions)
   Console.print(confirmation)
-  for step in rejected { warn(step) }
+  for index, step in rejected {
+    invariant every earlier in rejected[..index] { was_warned(earlier.number) }
+
+    warn(step)
+  }
 }
 
 fn Session.save(edit self, overwrites: Bool) {
