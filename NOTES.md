@@ -39,7 +39,7 @@ None.
   with one name, text that isn't UTF-8, or a sweep whose first modulus isn't above 0, stops the
   start or the save.
 - A measured temperature follows a conditioning step's rules, so 25 equals 25.00, and a blank makes a
-  bad row. Spaces around the column's name don't matter, but its case does.
+  bad row. Spaces and tabs around the column's name don't matter.
 - Two temperatures of one material that are less than 1 C apart are refused, with the first line of
   each. Exactly 1 C apart is allowed.
 - With `temperature_c`, a frequency sweep is rejected for the first of these that applies: its material

@@ -2,7 +2,7 @@
 
 A line-oriented editor for rheometer test protocols. It opens each step in your own editor, and
 rejects a frequency sweep whose strain is outside the linear region that the lab has measured for
-its material.
+its material, at the temperature that it runs at.
 
 ## Running it
 
@@ -47,7 +47,8 @@ That strain is too high, so answer y and change it to 5000:
 | Command | What it does |
 |-|-|
 | `list` | Lists the steps. |
-| `regions` | Lists each material's linear region. |
+| `regions` | Lists each amplitude sweep's linear region. |
+| `regions at T` | Lists each material's linear region at T degrees Celsius. |
 | `insert [N] KIND` | Writes a new step N, or a last one. KIND is `conditioning`, `amplitude` or `frequency`. |
 | `edit N` | Opens step N in your editor. |
 | `move N TO` | Moves step N, so that it becomes step TO. |
@@ -70,20 +71,59 @@ Commands and answers may also be piped in. They stop at the first command that f
 understood or comes in place of an answer, and earlier saves stand. The exit code is 2 if the program
 couldn't start, 1 if piped input was stopped or the input ended with unsaved changes, and otherwise 0.
 
+## Temperatures
+
+The measurements may have a column `temperature_c`, which holds the set point. A material's rows at
+one temperature are then one amplitude sweep, with its own region:
+
+    > regions
+    gel at 25 C: 100 to 10000 ppm
+    gel at 80 C: 200 to 1000 ppm
+    > regions at 40
+    gel at 40 C: 200 to 1000 ppm
+    > regions at 90
+    gel at 90 C: none
+
+Between two measured temperatures, the region is the strains that lie in the regions of both the
+nearest sweep below and the nearest above. There's none if those share no strain, or beyond the
+material's measured temperatures.
+
+Without that column, a material's region holds at every temperature. **A column by any other name,
+such as `temperature` or `Temperature_C`, is still ignored.** If `regions` shows no temperatures,
+none were read.
+
+A frequency sweep runs at the temperature of the nearest conditioning step before it, and with the
+column it's rejected if there's no such step. So `insert`, `edit`, `move` and `delete` can leave a
+sweep outside its region. They're still carried out, and print a warning for each sweep that was
+accepted and no longer is:
+
+    > delete 3
+    Deleted step 3: conditioning at 25 C for 60 s
+    warning: step 3: 5000 ppm is outside the linear region of gel at 80 C, 200 to 1000 ppm
+
+A warning is no failure, so a script carries on. Such sweeps are flagged in `list`, and block the
+save until they're put right.
+
 ## What's proved
 
 The proofs start from the CSV's rows, the drafts' settings and the commands as they were parsed, and
 stop at the bytes that are handed to the disk. They don't rule out a crash.
 
-- Given a material's points, its region runs from the lowest strain to the last one before the
+- Given an amplitude sweep's points, its region runs from the lowest strain to the last one before the
   modulus first strays beyond the percentage. The comparison is exact and can't overflow.
-- Each material's region comes from all the rows with exactly its name and no others, and a material
-  with no rows has none. The regions are worked out from the file and the tolerance on the command
-  line, and every draft and every save is judged by the latest reading that succeeded.
+- Each amplitude sweep's region comes from all the rows with exactly its material's name and its
+  temperature, and no others, and a material with no rows has none. The regions are worked out from
+  the file and the tolerance on the command line, and every draft and every save is judged by the
+  latest reading that succeeded.
+- A material's region at a temperature is that of the sweep measured there, or else the strains that
+  the nearest sweeps below and above share. It has none beyond them, or if no temperature is set. A
+  region that was measured with no temperature holds at every one.
+- A draft, and each step that's saved, is judged at the temperature of the nearest conditioning step
+  before its place.
 - Nothing is saved unless the measurements were read, and accepted, after that `save` or `save!` was
   typed. The exception is a pipe or a device, which is never read again.
-- A well-formed frequency sweep is rejected exactly when its material has no region or its strain is
-  outside it, and in the second case the rejection holds that region.
+- A well-formed frequency sweep is rejected exactly when its material has no region at its temperature
+  or its strain is outside it, and in the second case the rejection holds that region.
 - A step that's accepted is the one in your last draft, and is never a rejected one. You're never
   asked about a valid draft, and the editor opens again only after a yes. A step is abandoned only
   if you leave its settings unchanged at first, empty them, or decline when asked about that draft,
@@ -91,11 +131,13 @@ stop at the bytes that are handed to the disk. They don't rule out a crash.
 - `insert`, `edit`, `move` and `delete` make just the change that was asked for, and keep the other
   steps and their order. They're refused only for a number that's out of range, or if opening the
   editor or asking fails. No other command changes the steps.
+- None of those four turns an accepted sweep into a rejected one without a warning for its new
+  number. The warning's words are only tested.
 - A command that fails, or a step that's abandoned, leaves the protocol as it was.
 - The JSON that a save writes holds just the protocol's steps, numbered 1 to n, and no frequency
-  sweep that's outside its region. The regions are checked on every save, and what's proved is that
-  no save gets past that check. It goes to the protocol that you named, and the program writes no
-  other file, apart from the one for the editor.
+  sweep that's outside its region at its temperature. The regions are checked on every save, and
+  what's proved is that no save gets past that check. It goes to the protocol that you named, and the
+  program writes no other file, apart from the one for the editor.
 - That JSON records the tolerance on the command line, which is the one that gave those regions.
 - Only `save` and `save!` write the protocol, and they succeed only if the write did. They fail only
   for a rejected step, for measurements that can't be read or are refused, or if reading or replacing
@@ -111,14 +153,18 @@ stop at the bytes that are handed to the disk. They don't rule out a crash.
 ## What's only tested
 
 - Parsing the CSV, a step's settings and the commands, and that a good CSV or protocol is accepted.
-- That measurements are refused if two materials' names only look the same, or differ only in case.
-- All that's printed, including the list's numbers, the flags on its steps, a rejection's bounds and
-  the warning about another percentage.
+  That includes finding the column `temperature_c`, and reading its numbers.
+- That measurements are refused if two materials' names only look the same, or differ only in case,
+  or if two of a material's temperatures are less than 1 C apart.
+- All that's printed, including the list's numbers, the flags on its steps, a rejection's bounds, which
+  reason it gives for having no region, a draft's notes, the warning about another percentage, and
+  that a change prints no needless warnings.
 - Opening the editor, asking the question, and what Ctrl-C and Ctrl-D do.
 - That `quit` is refused after a save that failed but may have replaced the file.
 - That a save is all or nothing through a kill, a power cut or a failing disk, and that someone
   else's change is noticed. That's checked just before the write, so a change that another kind of
   program makes in that instant can be missed.
 - Generated sessions against a plain model of the steps, the file and the measurements, a session on
-  100,000 points and 20,000 steps against a separate model (test/large.py), sessions at a real
+  100,000 points and 20,000 steps against a separate model (test/large.py), sessions of up to 200,000
+  steps against a model of temperatures and warnings (test/temperatures.py), sessions at a real
   terminal (test/terminal.py), and real pipes and replaced files (test/measurements.py).
