@@ -118,9 +118,10 @@ fn read_sweeps(text: Str) -> Map<Text, Sweeps> {
 
   // A sweep that holds at every temperature is never mixed in with those that have one.
   claim if succeeds {
-    last has_temperature_column returned has_column and every _, sweeps in result {
-      every temperature, _ in sweeps { (temperature is not none) == has_column }
-    }
+    last has_temperature_column returned has_column
+      and every material: Text, temperature: Celsius? {
+        if has_sweep(result, material, temperature) { (temperature is not none) == has_column }
+      }
   }
 
   // No row is skipped. The header and the end of the text each take one call of `next`.
