@@ -19,6 +19,9 @@ None.
 8. After a piped command fails, no later one is run.
 9. No `insert`, `edit`, `move` or `delete` turns an accepted sweep into a rejected one without
    warning me.
+10. Measurements whose moduli have at most 6 decimal places give the same regions as they did when
+    that was the limit.
+11. No row is refused for its modulus's decimal places, if it has 30 or fewer.
 
 ## Other rules
 - Both bounds belong to a region, and a modulus at exactly the percentage is within it. The region
@@ -61,8 +64,10 @@ None.
   it can't be saved until each one has been corrected or deleted.
 - Strains and durations are whole numbers from 1, frequencies are above 0, and a temperature can't be
   below absolute zero. A sweep may run up or down.
-- A number with too many decimal places is refused: 6 are kept for a modulus or a frequency, 4 for
-  the tolerance and 2 for a temperature.
+- A number with too many decimal places is refused: 30 are kept for a modulus, 6 for a frequency, 4
+  for the tolerance and 2 for a temperature.
+- A modulus is too large only beyond -9223372036854.775808 to 9223372036854.775807, though its message
+  says "below 9e12". Its exponent may have any number of digits, as in `1.5E+0003`.
 - A mistyped setting is rejected with the same question as a strain outside its region. The step is
   opened again as it was typed.
 - Dropping an existing step's rejected edit keeps the old step.
