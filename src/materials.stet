@@ -1,8 +1,9 @@
 // Reads the lab's amplitude sweeps, and finds each material's linear regions.
 import csv
 import unicode
+import ./modulus { Modulus }
 import ./profile { Profile }
-import ./region { Modulus, Region, Strain, Sweep, Tolerance }
+import ./region { Region, Strain, Sweep, Tolerance }
 import ./set_points { SetPoint, SetPoints }
 import ./spelling { LookAlike, Names }
 import ./temperature { Celsius, celsius_rule, degrees, read_celsius }

@@ -1,10 +1,8 @@
 // Works out an amplitude sweep's linear region.
+import ./modulus { Modulus }
 
 // In parts per million.
 pub type Strain = Int where it >= 1, "must be 1 or more"
-
-// A storage modulus, in pascals. A rheometer can report zero or less once a sample has yielded.
-pub type Modulus = Decimal(6)
 
 pub type Percent = Decimal(4)
 pub type Tolerance = Percent where it >= 0, "can't be negative"
@@ -30,25 +28,24 @@ pub fn Region.overlap(self, other: Region) -> Region? {
 // The modulus is from (100 - tolerance)% to (100 + tolerance)% of the first. A Percent's units are
 // millionths of the whole.
 spec fn stays_within(modulus: Modulus, first: Modulus, tolerance: Tolerance) -> Bool {
-  first.units * (1_000_000 - tolerance.units)
-    <= modulus.units * 1_000_000
-    <= first.units * (1_000_000 + tolerance.units)
+  first.units() * (1_000_000 - tolerance.units)
+    <= modulus.units() * 1_000_000
+    <= first.units() * (1_000_000 + tolerance.units)
 }
 
 fn is_flat(modulus: Modulus, first: Modulus, tolerance: Tolerance) -> Bool {
   claim never panics
   claim result == stays_within(modulus, first, tolerance)
 
-  change = (i128(modulus.units) - i128(first.units)) * 1_000_000
-  allowed = i128(first.units) * i128(tolerance.units)
-  change <= allowed and -change <= allowed
+  allowed = i128(tolerance.units)
+  first.times(1_000_000 - allowed) <= modulus.times(1_000_000) <= first.times(1_000_000 + allowed)
 }
 
 // Returns none if the sweep is empty or its first modulus isn't positive, since there is then no
 // plateau to take a percentage of.
 pub fn linear_region(sweep: Sweep, tolerance: Tolerance) -> Region? {
   claim (result is none) == every strain, modulus in sweep {
-    if is_lowest(strain, sweep) { modulus <= 0 }
+    if is_lowest(strain, sweep) { modulus.units() <= 0 }
   }
 
   // The region runs from the lowest measured strain to a measured strain.
@@ -65,7 +62,7 @@ pub fn linear_region(sweep: Sweep, tolerance: Tolerance) -> Region? {
 
   low = try sweep.keys().min()
   first = sweep[low]
-  if first <= 0 { return none }
+  if not first.is_positive() { return none }
 
   departure = first_departure(sweep, first, tolerance)
   prove stays_within(first, first, tolerance)  // So any departure is above `low`.

@@ -1,6 +1,8 @@
-fn region_of(points: [(Strain, Modulus)], tolerance: Tolerance) -> (Int, Int)? {
+import ./modulus { Coarse }
+
+fn region_of(points: [(Strain, Coarse)], tolerance: Tolerance) -> (Int, Int)? {
   var sweep = Sweep()
-  for (strain, modulus) in points { sweep[strain] = modulus }
+  for (strain, coarse) in points { sweep[strain] = Modulus { coarse } }
   region = try linear_region(sweep, tolerance)
   (region.low, region.high)
 }
@@ -35,8 +37,8 @@ test "one point is a region, but none isn't, and nor is a first modulus of zero"
 }
 
 test "the largest numbers don't overflow" {
-  (most, least) = (Modulus.units(Int.max_value()), Modulus.units(Int.min_value()))
-  points: List<(Strain, Modulus)> = [(1, most), (Int.max_value(), least)]
+  (most, least) = (Coarse.units(Int.max_value()), Coarse.units(Int.min_value()))
+  points: List<(Strain, Coarse)> = [(1, most), (Int.max_value(), least)]
   expect region_of(points, 200) == (1, 1)
   expect region_of(points, Percent.units(Int.max_value())) == (1, Int.max_value())
 }
@@ -55,7 +57,7 @@ test "agrees with walking along the sorted points" (points: List<(Small, Small)>
   }
 
   expect region_of(
-    points.map(((strain, offset)) => (strain, Modulus(90 + offset))),
+    points.map(((strain, offset)) => (strain, Coarse(90 + offset))),
     Percent(percent),
   ) == (low, high)
 }
