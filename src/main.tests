@@ -1279,3 +1279,96 @@ test "a session agrees with a plain model of its steps and its file" (actions: A
     expect run.stderr().contains(discarded) == (model.steps != model.saved)
   })
 }
+
+// Lists the regions of these measurements, in a new protocol.
+fn list_regions(heading: Str, rows: [Text]) -> CommandResult {
+  write_file("sweeps.csv", "material,{heading},storage_modulus_pa\n" + lines(rows))
+  run_command("new.json sweeps.csv --tolerance 5", input: "regions\n")
+}
+
+test "moduli are accepted as the rheometer writes them" with scenarios {
+  in_lab(() => {
+    expect list_regions("strain_ppm", [
+      "gel,100,1.20345E+02", "gel,1000,1.19872E+02", "gel,10000,1.16210E+02",
+      "gel,100000,4.10233E+01", "gel,1000000,3.21456E-03", "gel,5000000,-7.65432E-05",
+    ]) == CommandResult { stdout: "New protocol.\ngel: 100 to 10000 ppm\n" }
+
+    expect list_regions("strain_ppm", [
+      "wax,10,1234.5678901234567", "wax,50,1251.0987654321098", "wax,500,1199.3333333333333",
+      "wax,5000,802.14285714285714", "wax,50000,3.2145600000000002e-05",
+      "serum,1000,0.12345678901234568", "serum,10000,0.1219876543210988",
+      "serum,100000,0.09876543210987654",
+    ]) == CommandResult { stdout: "New protocol.\nserum: 1000 to 10000 ppm\nwax: 10 to 500 ppm\n" }
+
+    expect list_regions("strain_ppm", [
+      "gel,100,1000", "gel,1000,990.123456789123456789123456789123",
+      "gel,2000,985.50000000000000000000000000000000000000000", "gel,10000,1e-30",
+    ]) == CommandResult { stdout: "New protocol.\ngel: 100 to 2000 ppm\n" }
+  })
+}
+
+const bad_modulus = "storage_modulus_pa must be a number below 9e12, with at most 30 decimal places"
+
+test "long moduli don't let a bad row through" with scenarios {
+  in_lab(() => {
+    refusals: List<(Text, List<Text>, Text)> = [
+      (
+        "strain_ppm",
+        ["gel,100,1000", "gel,1000,990.1234567", "gel,10000,1.5e-30"],
+        "line 4: {bad_modulus}",
+      ),
+      ("strain_ppm", ["gel,100,1.20345678E+02", "gel,1000,NaN"], "line 3: {bad_modulus}"),
+      (
+        "strain_ppm",
+        ["gel,100,-3.21456E-03", "gel,1000,1000.1234567"],
+        "the modulus of gel at its lowest strain must be above 0",
+      ),
+      (
+        "temperature_c,strain_ppm",
+        ["gel,25,100,1000.1234567", "gel,80.123,100,100.1234567"],
+        "line 3: temperature_c must be a number from -273.15 up, with at most 2 decimal places",
+      ),
+    ]
+    for (heading, rows, reason) in refusals {
+      expect list_regions(heading, rows)
+        == CommandResult { exit_code: 2, stderr: "oscillate: sweeps.csv: {reason}\n" }
+    }
+  })
+}
+
+test "long moduli may have temperatures" with scenarios {
+  steps = [conditioning_at(40), samples.frequency("gel", 500), samples.frequency("gel", 5000)]
+  in_heated_lab(steps, () => {
+    write_file("sweeps.csv", lines([
+      "material,temperature_c,strain_ppm,storage_modulus_pa",
+      "gel,25,100,1000.1234567", "gel,25,10000,980.7654321", "gel,25,100000,400.0000001",
+      "gel,80,200,1.23456E-01", "gel,80,1000,1.21987654E-01", "gel,80,10000,6.54321E-02",
+    ]))
+    reason = "5000 ppm is outside the linear region of gel at 40 C, 200 to 1000 ppm"
+    expect type_in("regions at 40\nlist\ndelete 3\nsave\nquit\n") == CommandResult {
+      stdout: lines([
+        "Opened 3 steps.",
+        "gel at 40 C: 200 to 1000 ppm",
+        "1. conditioning at 40 C for 60 s",
+        "2. frequency sweep of gel at 500 ppm, from 100 to 0.1 Hz",
+        "3. {frequency} [rejected: {reason}]",
+        "Deleted step 3: {frequency}",
+        "Saved 2 steps.",
+      ]),
+      stderr: lines(["warning: step 3: {reason}"]),
+    }
+  })
+}
+
+test "a save reads a modulus to its 30th place, and refuses a 31st" with scenarios {
+  in_lab(() => {
+    run = start_at_terminal()
+    (modulus, answer) = each(
+      ("950.{"0".repeat(29)}1", "Saved 3 steps."),
+      ("949.{"9".repeat(30)}", "error: not saved: step 3: {narrowed}"),
+      ("950.{"0".repeat(30)}1", "error: not saved: sweeps.csv: line 9: {bad_modulus}"),
+    )
+    write_file("sweeps.csv", sweeps + "\ngel,2000,{modulus}")
+    expect enter(run, "save") == lines([answer])
+  })
+}

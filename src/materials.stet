@@ -1,7 +1,7 @@
 // Reads the lab's amplitude sweeps, and finds each material's linear regions.
 import csv
 import unicode
-import ./modulus { Modulus }
+import ./modulus { Modulus, modulus_rule }
 import ./profile { Profile }
 import ./region { Region, Strain, Sweep, Tolerance }
 import ./set_points { SetPoint, SetPoints }
@@ -44,8 +44,7 @@ pub type Unusable =
 pub Unusable is Shown {
   fn text(self) -> Text {
     match self {
-      :bad_modulus(line) =>
-        "line {line}: storage_modulus_pa must be a number below 9e12, with at most 6 decimal places"
+      :bad_modulus(line) => "line {line}: storage_modulus_pa must be {modulus_rule}"
       :bad_temperature(line) => "line {line}: temperature_c must be {celsius_rule}"
       :repeated(line, sweep, strain) => "line {line}: {sweep} already has a point at {strain} ppm"
       :too_close(line, sweep, earlier) => "line {line}: {sweep} is less than 1 C from the "

@@ -51,7 +51,7 @@ test "a bad cell is refused with its line and column, and is never rounded" {
     ("gel,10.5,5", "strain_ppm"),
     ("gel,0,5", "strain_ppm"),
     ("gel,99999999999999999999,5", "strain_ppm"),
-    ("gel,10,5.0000001", "storage_modulus_pa"),
+    ("gel,10,5.0000000000000000000000000000001", "storage_modulus_pa"),
     ("gel,10,NaN", "storage_modulus_pa"),
     ("gel,10,", "storage_modulus_pa"),
     (",10,5", "material"),
@@ -59,6 +59,25 @@ test "a bad cell is refused with its line and column, and is never rounded" {
   )
   message = described(header + row)
   expect message.contains("line 2") and message.contains(column)
+}
+
+test "the 30th decimal place decides whether a point has strayed, up or down" {
+  (edge, beyond) =
+    each(("1.05", "1.050000000000000000000000000001"), ("0.95", "0.949999999999999999999999999999"))
+  expect described(header + "gel,10,1\ngel,20,{edge}\ngel,30,{beyond}\n") == "gel: 10 to 20 ppm"
+}
+
+test "the percentage of a tiny first modulus isn't rounded" {
+  expect described(header + "gel,10,20e-30\ngel,20,21e-30\ngel,30,19e-30\ngel,40,22e-30\n")
+    == "gel: 10 to 30 ppm"
+  expect described(header + "gel,10,19e-30\ngel,20,19e-30\ngel,30,{each(18, 20)}e-30\n")
+    == "gel: 10 to 20 ppm"
+}
+
+test "the least first modulus is 1e-30" {
+  expect described(header + "gel,10,1e-30\ngel,20,0\n") == "gel: 10 to 10 ppm"
+  expect described(header + "gel,10,{each("-1e-30", "0.0E-40", "-0e-1000")}\ngel,20,5\n")
+    == "the modulus of gel at its lowest strain must be above 0"
 }
 
 const with_temperatures = "material,temperature_c,strain_ppm,storage_modulus_pa\n"

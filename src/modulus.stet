@@ -1,4 +1,10 @@
 // Storage moduli, which are kept exactly to 30 decimal places.
+import decimal
+
+const places = 30
+
+// What `Modulus.read` accepts, for a message about what it doesn't.
+pub const modulus_rule = "a number below 9e12, with at most {places} decimal places"
 
 // The digits down to the 6th decimal place. Its range is the range of a modulus.
 pub type Coarse = Decimal(6)
@@ -17,7 +23,31 @@ spec fn joined(coarse: Int, fine: Int, finest: Int) -> Int {
   (coarse * piece_base + fine) * piece_base + finest
 }
 
-pub fn Modulus.read(text: Str) -> Modulus? { Modulus { coarse: try Coarse.read(text) } }
+pub fn Modulus.read(text: Str) -> Modulus? {
+  // This is the quicker way, since it allocates nothing.
+  if Coarse.read(text) is some(coarse) { return Modulus { coarse } }
+
+  written = try decimal.split(text)
+  (digits, scale) = written.significant()
+  from_digits(written.is_negative, digits, scale)
+}
+
+// The number is these digits, which have no zero at either end, times 10 to the power `scale`.
+fn from_digits(is_negative: Bool, digits: Str, scale: Int) -> Modulus? {
+  // No Coarse has more than 13 digits before the point.
+  if scale < -places or scale > 13 - digits.size { return none }
+
+  in_full = (digits + "0".repeat(scale + places)).pad_start(13 + places, '0').into_bytes()
+  sign = if is_negative { -1 } else { 1 }
+  coarse = try Int.of(i128(try in_full[..19].to_u64()) * sign)
+  fine = try in_full[19..31].parse_digits(10)
+  finest = try in_full[31..].parse_digits(10)
+
+  is_at_limit = coarse == Int.min_value() or coarse == Int.max_value()
+  if is_at_limit and (fine, finest) != (0, 0) { return none }
+
+  Modulus { coarse: Coarse.units(coarse), fine: fine * sign, finest: finest * sign }
+}
 
 // There's room for a million plus or minus any Int.
 pub type Factor = i128 where -10_000_000_000_000_000_000 <= it <= 10_000_000_000_000_000_000
