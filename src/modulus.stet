@@ -24,6 +24,20 @@ spec fn joined(coarse: Int, fine: Int, finest: Int) -> Int {
 }
 
 pub fn Modulus.read(text: Str) -> Modulus? {
+  // What could be read when the limit was 6 places still has the same value.
+  claim if Coarse.read(text) is some(coarse) {
+    result is some(read) and read.units() == coarse.units * piece_base * piece_base
+  }
+
+  // Any other number is refused for a 31st place or for its size, and is otherwise kept exactly.
+  claim if Coarse.read(text) is none {
+    if decimal.split(text) is some(written) {
+      is_reading(result, written.is_negative, written.significant().0, written.significant().1)
+    } else {
+      result is none
+    }
+  }
+
   // This is the quicker way, since it allocates nothing.
   if Coarse.read(text) is some(coarse) { return Modulus { coarse } }
 
@@ -33,15 +47,37 @@ pub fn Modulus.read(text: Str) -> Modulus? {
 }
 
 // The number is these digits, which have no zero at either end, times 10 to the power `scale`.
-fn from_digits(is_negative: Bool, digits: Str, scale: Int) -> Modulus? {
-  // No Coarse has more than 13 digits before the point.
-  if scale < -places or scale > 13 - digits.size { return none }
+fn from_digits(is_negative: Bool, digits: [u8], scale: Int) -> Modulus? {
+  proved require are_significant(digits, scale)
+  claim is_reading(result, is_negative, digits, scale)
 
-  in_full = (digits + "0".repeat(scale + places)).pad_start(13 + places, '0').into_bytes()
+  if scale < -places { return none }
+
+  // No Coarse has more than 13 digits before the point.
+  if scale > 13 - digits.size {
+    proof is_too_large(digits, scale)
+    return none
+  }
+
+  before = List.filled(13 - digits.size - scale, u8('0'))
+  after = List.filled(scale + places, u8('0'))
+  proof zeros_are_nothing(before)
+  proof zeros_are_nothing(after)
+  proof digits_join(before, digits)
+  proof digits_join(before + digits, after)
+  from_all_digits(is_negative, before + digits + after)
+}
+
+// There are 13 digits before the point, and 30 after it.
+fn from_all_digits(is_negative: Bool, digits: [u8]) -> Modulus? {
+  proved require digits.size == 43 and are_digits(digits)
+  claim is_kept(result, is_negative, value_of_digits(digits, 10))
+
+  proof digits_split(digits)
   sign = if is_negative { -1 } else { 1 }
-  coarse = try Int.of(i128(try in_full[..19].to_u64()) * sign)
-  fine = try in_full[19..31].parse_digits(10)
-  finest = try in_full[31..].parse_digits(10)
+  coarse = try Int.of(i128(try digits[..19].parse_digits_u64(10)) * sign)
+  fine = try digits[19..31].parse_digits(10)
+  finest = try digits[31..].parse_digits(10)
 
   is_at_limit = coarse == Int.min_value() or coarse == Int.max_value()
   if is_at_limit and (fine, finest) != (0, 0) { return none }
@@ -62,6 +98,10 @@ pub fn Modulus.times(self, factor: Factor) -> Product {
 
   finest = @finest * factor
   fine = @fine * factor + finest.floor_div(piece_base)
+  prove -(1 << 63) * 10_000_000_000_000_000_000
+    <= @coarse.units * factor
+    <= (1 << 63) * 10_000_000_000_000_000_000
+  prove -piece_base * 20_000_000_000_000_000_000 <= fine <= piece_base * 20_000_000_000_000_000_000
   coarse = @coarse.units * factor + fine.floor_div(piece_base)
   (coarse, fine.floor_mod(piece_base), finest.floor_mod(piece_base))
 }
@@ -70,4 +110,82 @@ pub fn Modulus.is_positive(self) -> Bool {
   claim result == (@units() > 0)
 
   (@coarse.units, @fine, @finest) > (0, 0, 0)
+}
+
+spec fn are_significant(digits: [u8], scale: Int) -> Bool {
+  are_digits(digits) and if digits.size == 0 { scale == 0 } else { digits[0] != '0' }
+}
+
+spec fn are_digits(digits: [u8]) -> Bool {
+  every c in digits { '0' <= c <= '9' }
+}
+
+spec fn is_reading(found: Modulus?, is_negative: Bool, digits: [u8], scale: Int) -> Bool {
+  if scale < -30 { return found is none }
+
+  is_kept(found, is_negative, value_of_digits(digits, 10) * Int(10).power(scale + 30))
+}
+
+// A number that's in range is kept exactly, and any other is refused.
+spec fn is_kept(found: Modulus?, is_negative: Bool, magnitude: Int) -> Bool {
+  units = if is_negative { -magnitude } else { magnitude }
+  if joined(Int.min_value(), 0, 0) <= units <= joined(Int.max_value(), 0, 0) {
+    found is some(modulus) and modulus.units() == units
+  } else {
+    found is none
+  }
+}
+
+proof fn digits_join(left: [u8], right: [u8]) {
+  claim value_of_digits(left + right, 10)
+    == value_of_digits(left, 10) * Int(10).power(right.size) + value_of_digits(right, 10)
+
+  if right.size > 0 {
+    digits_join(left, right[..right.size - 1])
+    prove (left + right)[..left.size + right.size - 1] == left + right[..right.size - 1]
+  }
+}
+
+proof fn zeros_are_nothing(zeros: [u8]) {
+  require every c in zeros { c == '0' }
+  claim value_of_digits(zeros, 10) == 0
+}
+
+proof fn digits_fit(digits: [u8]) {
+  claim if are_digits(digits) { value_of_digits(digits, 10) < Int(10).power(digits.size) }
+}
+
+proof fn digits_split(digits: [u8]) {
+  require digits.size == 43
+  claim value_of_digits(digits, 10) == joined(
+    value_of_digits(digits[..19], 10),
+    value_of_digits(digits[19..31], 10),
+    value_of_digits(digits[31..], 10),
+  )
+  claim if are_digits(digits) {
+    value_of_digits(digits[19..31], 10) < piece_base
+      and value_of_digits(digits[31..], 10) < piece_base
+  }
+
+  prove Int(10).power(12) == piece_base
+
+  digits_join(digits[..19], digits[19..31])
+  digits_join(digits[..31], digits[31..])
+  prove digits[..19] + digits[19..31] == digits[..31]
+  prove digits[..31] + digits[31..] == digits
+  digits_fit(digits[19..31])
+  digits_fit(digits[31..])
+}
+
+proof fn is_too_large(digits: [u8], scale: Int) {
+  require are_significant(digits, scale), scale >= -30, digits.size + scale > 13
+  claim value_of_digits(digits, 10) * Int(10).power(scale + 30) > joined(1 << 63, 0, 0)
+
+  digits_join(digits[..1], digits[1..])
+  prove digits[..1] + digits[1..] == digits
+  prove value_of_digits(digits[..1], 10) >= 1
+  prove value_of_digits(digits, 10) >= Int(10).power(digits.size - 1)
+  power_of_sum(10, digits.size - 1, scale + 30)
+  power_grows_with_exponent(10, 43, digits.size + scale + 29)
+  prove Int(10).power(43) > joined(1 << 63, 0, 0)
 }
