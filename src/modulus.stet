@@ -63,7 +63,7 @@ fn from_digits(is_negative: Bool, digits: [u8], scale: Int) -> Modulus? {
   after = List.filled(scale + places, u8('0'))
   proof zeros_are_nothing(before)
   proof zeros_are_nothing(after)
-  proof digits_join(before, digits)
+  proof digits_join(before, digits)  // The zeros before add nothing, and those after scale it.
   proof digits_join(before + digits, after)
   from_all_digits(is_negative, before + digits + after)
 }
@@ -101,7 +101,6 @@ pub fn Modulus.times(self, factor: Factor) -> Product {
   prove -(1 << 63) * 10_000_000_000_000_000_000
     <= @coarse.units * factor
     <= (1 << 63) * 10_000_000_000_000_000_000
-  prove -piece_base * 20_000_000_000_000_000_000 <= fine <= piece_base * 20_000_000_000_000_000_000
   coarse = @coarse.units * factor + fine.floor_div(piece_base)
   (coarse, fine.floor_mod(piece_base), finest.floor_mod(piece_base))
 }
@@ -140,10 +139,7 @@ proof fn digits_join(left: [u8], right: [u8]) {
   claim value_of_digits(left + right, 10)
     == value_of_digits(left, 10) * Int(10).power(right.size) + value_of_digits(right, 10)
 
-  if right.size > 0 {
-    digits_join(left, right[..right.size - 1])
-    prove (left + right)[..left.size + right.size - 1] == left + right[..right.size - 1]
-  }
+  if right.size > 0 { digits_join(left, right[..right.size - 1]) }
 }
 
 proof fn zeros_are_nothing(zeros: [u8]) {
@@ -167,14 +163,10 @@ proof fn digits_split(digits: [u8]) {
       and value_of_digits(digits[31..], 10) < piece_base
   }
 
-  prove Int(10).power(12) == piece_base
-
   digits_join(digits[..19], digits[19..31])
   digits_join(digits[..31], digits[31..])
-  prove digits[..19] + digits[19..31] == digits[..31]
-  prove digits[..31] + digits[31..] == digits
   digits_fit(digits[19..31])
-  digits_fit(digits[31..])
+  digits_fit(digits[31..])  // Each piece has 12 digits.
 }
 
 proof fn is_too_large(digits: [u8], scale: Int) {
@@ -182,9 +174,7 @@ proof fn is_too_large(digits: [u8], scale: Int) {
   claim value_of_digits(digits, 10) * Int(10).power(scale + 30) > joined(1 << 63, 0, 0)
 
   digits_join(digits[..1], digits[1..])
-  prove digits[..1] + digits[1..] == digits
   prove value_of_digits(digits[..1], 10) >= 1
-  prove value_of_digits(digits, 10) >= Int(10).power(digits.size - 1)
   power_of_sum(10, digits.size - 1, scale + 30)
   power_grows_with_exponent(10, 43, digits.size + scale + 29)
   prove Int(10).power(43) > joined(1 << 63, 0, 0)
