@@ -15,6 +15,11 @@ with these three columns, such as sweeps.csv:
     gel,10000,950
     gel,100000,400
 
+A modulus may have up to 30 decimal places, with or without an exponent, as in `3.21456E-03` or
+`1234.5678901234567`, and is never rounded. The places are counted on the number written out in full,
+without trailing zeros, so `1e-30` is accepted and `1.5e-30` isn't. Keep it below 9e12, whatever its
+sign. It may be zero or negative, except at a sweep's lowest strain.
+
 Spell each material's name the same way in every row. Names that differ only in case, or in ways
 that can't be seen, are refused. Other misspellings can't be noticed: a row that says `gle` goes to a
 material of its own, which can leave gel's region too wide. `regions` lists every name that was read.
@@ -109,6 +114,9 @@ save until they're put right.
 The proofs start from the CSV's rows, the drafts' settings and the commands as they were parsed, and
 stop at the bytes that are handed to the disk. They don't rule out a crash.
 
+- Once a modulus has been split into its sign, its digits and a power of ten, it's kept exactly, and is
+  refused only if it has more than 30 decimal places or is too large. One that could be read when the
+  limit was 6 places has the same value as it had then.
 - Given an amplitude sweep's points, its region runs from the lowest strain to the last one before the
   modulus first strays beyond the percentage. The comparison is exact and can't overflow.
 - Each amplitude sweep's region comes from all the rows with exactly its material's name and its
@@ -153,7 +161,7 @@ stop at the bytes that are handed to the disk. They don't rule out a crash.
 ## What's only tested
 
 - Parsing the CSV, a step's settings and the commands, and that a good CSV or protocol is accepted.
-  That includes finding the column `temperature_c`, and reading its numbers.
+  That includes finding the column `temperature_c`, and reading its numbers, and splitting a modulus.
 - That measurements are refused if two materials' names only look the same, or differ only in case,
   or if two of a material's temperatures are less than 1 C apart.
 - All that's printed, including the list's numbers, the flags on its steps, a rejection's bounds, which
@@ -166,5 +174,6 @@ stop at the bytes that are handed to the disk. They don't rule out a crash.
   program makes in that instant can be missed.
 - Generated sessions against a plain model of the steps, the file and the measurements, a session on
   100,000 points and 20,000 steps against a separate model (test/large.py), sessions of up to 200,000
-  steps against a model of temperatures and warnings (test/temperatures.py), sessions at a real
-  terminal (test/terminal.py), and real pipes and replaced files (test/measurements.py).
+  steps against a model of temperatures and warnings (test/temperatures.py), a million long moduli
+  against a model of their regions (test/moduli.py), sessions at a real terminal (test/terminal.py),
+  and real pipes and replaced files (test/measurements.py).
