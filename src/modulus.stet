@@ -91,7 +91,8 @@ pub type Factor = i128 where -10_000_000_000_000_000_000 <= it <= 10_000_000_000
 // Products are ordered as their values are, since only the first part can be negative.
 type Product = (i128, i128, i128)
 
-pub fn Modulus.times(self, factor: Factor) -> Product {
+// It's inline so that a loop over a sweep works out the first point's products just once.
+pub inline fn Modulus.times(self, factor: Factor) -> Product {
   claim never panics
   claim joined(result.0, result.1, result.2) == @units() * factor
   claim 0 <= result.1 < piece_base and 0 <= result.2 < piece_base
