@@ -111,52 +111,61 @@ save until they're put right.
 
 ## What's proved
 
-The proofs start from the CSV's rows, the drafts' settings and the commands as they were parsed, and
-stop at the bytes that are handed to the disk. They don't rule out a crash.
+The proofs start once the CSV's rows, a draft's settings and the commands have been parsed, and stop
+at the bytes that are handed to the disk. They don't rule out a crash, or show that the measurements
+are complete: a file that's cut short may still be accepted, and give a region that's too wide.
 
+Regions:
 - Once a modulus has been split into its sign, its digits and a power of ten, it's kept exactly, and is
   refused only if it has more than 30 decimal places or is too large. One that could be read when the
   limit was 6 places has the same value as it had then.
-- Given an amplitude sweep's points, its region runs from the lowest strain to the last one before the
-  modulus first strays beyond the percentage. The comparison is exact and can't overflow.
-- Each amplitude sweep's region comes from all the rows with exactly its material's name and its
-  temperature, and no others, and a material with no rows has none. The regions are worked out from
-  the file and the tolerance on the command line, and every draft and every save is judged by the
-  latest reading that succeeded.
+- An amplitude sweep's points are all the rows with exactly its material's name and its temperature,
+  and no others. A material with no rows has no region.
+- A sweep's region runs from its lowest strain to the last one before the modulus first strays beyond
+  the percentage. The comparison is exact and can't overflow.
 - A material's region at a temperature is that of the sweep measured there, or else the strains that
-  the nearest sweeps below and above share. It has none beyond them, or if no temperature is set. A
-  region that was measured with no temperature holds at every one.
-- A draft, and each step that's saved, is judged at the temperature of the nearest conditioning step
-  before its place.
-- Nothing is saved unless the measurements were read, and accepted, after that `save` or `save!` was
-  typed. The exception is a pipe or a device, which is never read again.
-- A well-formed frequency sweep is rejected exactly when its material has no region at its temperature
-  or its strain is outside it, and in the second case the rejection holds that region.
-- A step that's accepted is the one in your last draft, and is never a rejected one. You're never
-  asked about a valid draft, and the editor opens again only after a yes. A step is abandoned only
-  if you leave its settings unchanged at first, empty them, or decline when asked about that draft,
-  or if opening the editor or asking fails.
+  the nearest sweeps below and above share. It has none beyond its measured temperatures, or if no
+  temperature is set. A region that was measured with no temperature holds at every one.
+- Every draft and every save is judged by the last successful reading of the measurements that you
+  named, with the tolerance on the command line.
+
+Editing:
+- A step is judged at the temperature of the nearest conditioning step before its place, both as a
+  draft and at a save.
+- A frequency sweep with no mistyped setting is rejected exactly when its material has no region at
+  that temperature, or its strain is outside the region. In the second case, it's rejected with that
+  region's bounds.
+- The step that's accepted is the one in your last draft, and is never a rejected one. You're never
+  asked about a valid draft, and the editor opens again only after a yes.
+- A step is abandoned only if you leave its first draft unchanged, empty a draft, or don't say yes to
+  the question, or if the editor or the question fails.
 - `insert`, `edit`, `move` and `delete` make just the change that was asked for, and keep the other
-  steps and their order. They're refused only for a number that's out of range, or if opening the
-  editor or asking fails. No other command changes the steps.
-- None of those four turns an accepted sweep into a rejected one without a warning for its new
-  number. The warning's words are only tested.
-- A command that fails, or a step that's abandoned, leaves the protocol as it was.
-- The JSON that a save writes holds just the protocol's steps, numbered 1 to n, and no frequency
-  sweep that's outside its region at its temperature. The regions are checked on every save, and
-  what's proved is that no save gets past that check. It goes to the protocol that you named, and the
-  program writes no other file, apart from the one for the editor.
-- That JSON records the tolerance on the command line, which is the one that gave those regions.
-- Only `save` and `save!` write the protocol, and they succeed only if the write did. They fail only
-  for a rejected step, for measurements that can't be read or are refused, or if reading or replacing
-  the file fails. `save` asks to replace only the bytes that were opened or last successfully saved,
-  and `save!` whatever it finds there.
-- A protocol opens with just the steps in its file. `quit` leaves only if the file had just the
-  current steps when it was opened or last successfully saved, and otherwise only `quit!` ends the
-  commands with exit code 0.
-- After a piped command fails or isn't understood, no later one is run.
-- If piped input ends with exit code 0, each command that was read was carried out, and none was
-  thrown away at the question.
+  steps and their order. They're refused only for a number that's out of range, or if the editor or
+  the question fails. No other command changes the steps.
+- None of those four turns an accepted sweep into a rejected one without a warning for its new number.
+- A command that fails, or a step that's abandoned, leaves the steps in your session as they were. A
+  save that fails on the disk may still have replaced the file.
+
+Opening, saving and leaving:
+- A protocol opens with just the steps in its file.
+- Only `save` and `save!` write the protocol, and only to the file that you named. The program saves no
+  other file, apart from the draft for your editor.
+- Each save first reads the measurements again, and writes nothing unless they're accepted. The
+  exception is a pipe or a device, which is never read again.
+- A save writes just the protocol's steps, numbered 1 to n, and the tolerance that judged them. It
+  checks every frequency sweep, and writes nothing if one is rejected.
+- A save succeeds only if the write did. It fails only for a rejected step, for measurements that can't
+  be read or are refused, or if the file can't be read or replaced, as when someone else has changed it.
+- `save` asks for the file to be replaced only if it's still as you opened or last saved it. `save!`
+  asks for whatever it finds there to be replaced. Noticing a change is only tested.
+- `quit` leaves only if your steps are the ones that you opened or last successfully saved. With any
+  others, only `quit!` gives exit code 0.
+
+Piped input:
+- After a command fails or isn't understood, no later one is run.
+- With exit code 0, every command that the program read succeeded, and none was thrown away at the
+  question. An `insert` or `edit` counts as a success even if its step is abandoned. Your editor shares
+  the input, so one that reads it, such as vi, can swallow later commands unnoticed.
 
 ## What's only tested
 
