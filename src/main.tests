@@ -584,7 +584,7 @@ test "a mistyped setting or an unmeasured material is rejected in the same way" 
 test "a byte-order mark inside the measurements doesn't hide the point that strays" with scenarios {
   in_lab(() => {
     // As when a second export is appended to the file.
-    write_file("sweeps.csv", sweeps + "\n\u{feff}gel,2000,900")
+    write_file("sweeps.csv", sweeps + "\n\u{feff}gel,2000,900\n\u{feff}gel,3000,900")
     will_type([gel_at(10_000)])
     expect type_in("insert frequency\nsave").exit_code == 2
     expect read_file("p.json") == three_steps
@@ -851,6 +851,7 @@ test "the temperatures may be in any column, and just 1 C apart" with scenarios 
         100,900,gel,26
         1000,700,gel,26
         100,5000,wax,25.5
+        1000,3000,wax,25.5
         """,
     )
     expect type_in("regions\nregions at 25.5") == CommandResult {

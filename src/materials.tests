@@ -4,6 +4,9 @@ fn described(text: Str) -> Text {
   describe(read_regions(text, 5)).join("; ") catch e { "{e}" }
 }
 
+// Gives each sweep two points, and the region 10 to 20 ppm. A sweep is the first cells of its rows.
+fn flat(sweeps: [Text]) -> Text { sweeps.map(sweep => "{sweep},10,5\n{sweep},20,5\n").join("") }
+
 test "each material gets its own region, however the rows are mixed" {
   expect described(header + "wax,50,9\ngel,1000,96\ngel,100,100\nwax,5,9.2\ngel,5000,60\n")
     == "gel: 100 to 1000 ppm; wax: 5 to 50 ppm"
@@ -34,14 +37,14 @@ test "a second point at one strain is refused" {
 test "names that only look the same are refused, and ones that can be told apart aren't" {
   expect described(header + "gel A,10,5\nwax,10,5\ngel\u{a0}A,20,5\n")
     == "line 4: gel\u{a0}A looks like the name on line 2, but has other characters"
-  expect described(header + "gel,10,5\ng\u{e9}l,30,5\nw\u{200c}ax,40,5\n")
-    == "gel: 10 to 10 ppm; g\u{e9}l: 30 to 30 ppm; w\u{200c}ax: 40 to 40 ppm"
+  expect described(header + flat(["gel", "g\u{e9}l", "w\u{200c}ax"]))
+    == "gel: 10 to 20 ppm; g\u{e9}l: 10 to 20 ppm; w\u{200c}ax: 10 to 20 ppm"
 }
 
 test "a dotted and a dotless i are two letters, but I may be the capital of either" {
-  expect described(header + "kil,10,5\nkıl,20,5\n") == "kil: 10 to 10 ppm; kıl: 20 to 20 ppm"
-  expect described(header + "KIL,10,5\nKİL,20,5\n") == "KIL: 10 to 10 ppm; KİL: 20 to 20 ppm"
-  expect described(header + "kıl,10,5\nKİL,20,5\n") == "KİL: 20 to 20 ppm; kıl: 10 to 10 ppm"
+  expect described(header + flat(["kil", "kıl"])) == "kil: 10 to 20 ppm; kıl: 10 to 20 ppm"
+  expect described(header + flat(["KIL", "KİL"])) == "KIL: 10 to 20 ppm; KİL: 10 to 20 ppm"
+  expect described(header + flat(["kıl", "KİL"])) == "KİL: 10 to 20 ppm; kıl: 10 to 20 ppm"
   expect described(header + "kıl,10,5\nkil,20,5\nKİL,30,5\n")
     == "line 4: KİL looks like the name on line 3, apart from its case"
 }
@@ -85,7 +88,7 @@ const with_temperatures = "material,temperature_c,strain_ppm,storage_modulus_pa\
 test "a material's rows at one temperature are one sweep, however that's written" {
   rows =
     "gel,100,10,5\ngel,25,10,100\ngel,25.00,30,100\ngel,-5,7,1\ngel, 2.5e1 ,20,50\ngel,100,30,5\n"
-  expect described(with_temperatures + rows)
+  expect described(with_temperatures + rows + "gel,-5.0,8,0\n")
     == "gel at -5 C: 7 to 7 ppm; gel at 25 C: 10 to 10 ppm; gel at 100 C: 10 to 30 ppm"
 }
 
@@ -114,8 +117,8 @@ test "a column of temperatures by any other name is ignored" {
 test "two temperatures of one material that are under 1 C apart are refused, with both lines" {
   expect described(with_temperatures + "gel,25,100,1000\ngel,25,1000,990\ngel,24.01,5000,800\n")
     == "line 4: gel at 24.01 C is less than 1 C from the 25 C on line 2"
-  expect described(with_temperatures + "gel,25,10,5\ngel,26,10,5\nwax,25.5,10,5\n")
-    == "gel at 25 C: 10 to 10 ppm; gel at 26 C: 10 to 10 ppm; wax at 25.5 C: 10 to 10 ppm"
+  expect described(with_temperatures + flat(["gel,25", "gel,26", "wax,25.5"]))
+    == "gel at 25 C: 10 to 20 ppm; gel at 26 C: 10 to 20 ppm; wax at 25.5 C: 10 to 20 ppm"
 }
 
 type Hundredths = Int where -300 <= it <= 300
@@ -125,7 +128,7 @@ test "temperatures are refused just if some two are too close, in any order" (
 ) {
   center = each(-27_015, 0, Int.max_value() - 300)
   var text: Text = with_temperatures
-  for index, offset in offsets { text.add("gel,{center + offset}e-2,{index + 1},5\n") }
+  for index, offset in offsets + offsets { text.add("gel,{center + offset}e-2,{index + 1},5\n") }
 
   are_too_close = offsets.any(one => offsets.any(other => 0 < one - other < 100))
   if are_too_close {
@@ -136,10 +139,11 @@ test "temperatures are refused just if some two are too close, in any order" (
   }
 }
 
-// The middle row is where the modulus strays, so without it the region would reach 30 ppm.
+// The middle rows are where the modulus strays, so without them the region would reach 30 ppm.
 fn expect_refused(name: Str, disguised: Str) {
   for (usual, odd) in [(name, disguised), (disguised, name)] {
-    expect read_regions(header + "{usual},10,100\n{odd},20,50\n{usual},30,100\n", 5) fails _
+    rows = "{usual},10,100\n{odd},20,50\n{odd},25,50\n{usual},30,100\n"
+    expect read_regions(header + rows, 5) fails _
   }
 }
 
