@@ -1373,3 +1373,50 @@ test "a save reads a modulus to its 30th place, and refuses a 31st" with scenari
     expect enter(run, "save") == lines([answer])
   })
 }
+
+// Checks that these measurements stop a start, and stop a save without changing the regions.
+fn expect_unusable(measurements: Str, reason: Str) {
+  run = start_at_terminal()
+  _ = enter(run, "delete 1")
+  write_file("sweeps.csv", measurements)
+  expect type_in("regions")
+    == CommandResult { exit_code: 2, stderr: "oscillate: sweeps.csv: {reason}\n" }
+
+  expect enter(run, "save\nsave!") == "error: not saved: sweeps.csv: {reason}\n".repeat(2)
+  expect read_file("p.json") == three_steps
+  expect enter(run, "regions") == "gel: 100 to 10000 ppm\nwax: 10 to 50 ppm\n"
+}
+
+test "a row that has strayed from its sweep is refused" with scenarios {
+  in_lab(() => {
+    name = each("g\u{435}l", "gle")
+    expect_unusable(
+      lines([
+        "material,strain_ppm,storage_modulus_pa",
+        "gel,100,1000",
+        "gel,1000,990",
+        "{name},2000,500",
+        "gel,10000,990",
+        "agar,100,70",
+      ]),
+      "line 4: the sweep of {name} has only one point",
+    )
+  })
+}
+
+test "so is a row that's alone at its temperature" with scenarios {
+  in_lab(() => {
+    (rows, reason): (Text, Text) = each(
+      (
+        "2000,500,gel,26\n10000,990,gel,25\n",
+        "line 4: the sweep of gel at 26 C has only one point",
+      ),
+      (
+        "100,900,gel,26\n1000,700,gel,26\n100,5000,wax,25.5\n",
+        "line 6: the sweep of wax at 25.5 C has only one point",
+      ),
+    )
+    heading = "strain_ppm,storage_modulus_pa,material,temperature_c\n"
+    expect_unusable(heading + "100,1000,gel,25\n1000,990,gel,25\n" + rows, reason)
+  })
+}
