@@ -70,6 +70,13 @@ pub fn read_regions(text: Str, tolerance: Tolerance) -> Regions {
     }
   }
 
+  // No row is alone in its sweep, as one with a slip in its name or its temperature would be.
+  claim if succeeds {
+    last read_sweeps(text) returned measured and every _, sweeps in measured {
+      every _, sweep in sweeps { sweep.size >= 2 }
+    }
+  }
+
   var regions = Regions()
   for material, sweeps in read_sweeps(text) {
     regions[material] = profile_of(material, sweeps, tolerance)

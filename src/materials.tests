@@ -204,3 +204,40 @@ test "any name is refused beside its own capitals or small letters" (name: Mater
   (quoted, other_quoted) = (name.replace(`"`, `""`), other.replace(`"`, `""`))
   expect_refused("\"{quoted}\"", "\"{other_quoted}\"")
 }
+
+type Sample = gel | gle | wax
+type Rows = List<(Sample, Bool)> where it.size <= 16  // A row is at 26 C if it's true, or else 25.
+
+test "measurements are refused just if a row is alone in its sweep, with the earliest such line" (
+  rows: Rows,
+  has_temperatures: Bool,
+) {
+  var text: Text = if has_temperatures { with_temperatures } else { header }, sweeps = List<Text>()
+  for index, (sample, is_warm) in rows {
+    temperature = if is_warm { 26 } else { 25 }
+    (cell, suffix): (Text, Text) = if has_temperatures {
+      (",{temperature}", " at {temperature} C")
+    } else {
+      ("", "")
+    }
+
+    text.add("{sample.name}{cell},{index + 1},5\n")
+    sweeps.push(sample.name + suffix)
+  }
+
+  if sweeps.find_where(sweep => sweeps.count(other => other == sweep) == 1) is some(lone) {
+    expect described(text) == "line {lone + 2}: the sweep of {sweeps[lone]} has only one point"
+  } else {
+    expect read_regions(text, 5).values().sum(found => found.regions.size) == Set.of(sweeps).size
+  }
+}
+
+test "any other fault is reported before a sweep of one point" {
+  (rows, reason) = each(
+    ("wax,10,0\nwax,20,5\n", "the modulus of wax at its lowest strain must be above 0"),
+    ("wax,10,0\n", "the modulus of wax at its lowest strain must be above 0"),
+    ("wax,10,5\nwax,10,5\n", "line 4: wax already has a point at 10 ppm"),
+    ("Gel,10,5\n", "line 3: Gel looks like the name on line 2, apart from its case"),
+  )
+  expect described(header + "gel,10,5\n" + rows) == reason
+}
