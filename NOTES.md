@@ -22,6 +22,7 @@ None.
 10. Measurements whose moduli have at most 6 decimal places give the same regions as they did when
     that was the limit.
 11. No row is refused for its modulus's decimal places, if it has 30 or fewer.
+12. In accepted measurements, every row counts in a sweep of two points or more.
 
 ## Other rules
 - Both bounds belong to a region, and a modulus at exactly the percentage is within it. The region
@@ -41,6 +42,8 @@ None.
 - The measurements' rows may be in any order, and other columns are ignored. One bad row, two columns
   with one name, text that isn't UTF-8, or a sweep whose first modulus isn't above 0, stops the
   start or the save.
+- A sweep of one row is refused only if nothing else is wrong with the measurements, and the earliest
+  such line is given. A region may still be a single strain.
 - A measured temperature follows a conditioning step's rules, so 25 equals 25.00, and a blank makes a
   bad row. Spaces and tabs around the column's name don't matter.
 - Two temperatures of one material that are less than 1 C apart are refused, with the first line of

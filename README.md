@@ -20,9 +20,18 @@ A modulus may have up to 30 decimal places, with or without an exponent, as in `
 without trailing zeros, so `1e-30` is accepted and `1.5e-30` isn't. Keep it below 9e12, whatever its
 sign. It may be zero or negative, except at a sweep's lowest strain.
 
-Spell each material's name the same way in every row. Names that differ only in case, or in ways
-that can't be seen, are refused. Other misspellings can't be noticed: a row that says `gle` goes to a
-material of its own, which can leave gel's region too wide. `regions` lists every name that was read.
+Spell each material's name the same way in every row, since a row that goes astray can leave its
+material's region too wide. Two names are refused as look-alikes if they differ only in these ways:
+- in case, as `gel` and `Gel` do
+- by characters that Unicode marks as ignorable, such as a zero-width space or a soft hyphen
+- in Unicode's way of writing the same character (NFKC), such as a no-break space for a space, a
+  full-width digit, the ligature `ﬁ`, or `Ö` as an O and an accent
+
+No other look-alikes are noticed. A Cyrillic е for a Latin e, another kind of hyphen or a blank Braille
+cell makes another material, just as `gle` does. One such row is still refused, since every sweep needs
+two points or more, and so is one row with a mistyped temperature. **Two rows with the same slip can
+pass,** as a sweep of their own, and so can a row that slips into another real sweep. `regions` lists
+every sweep that was read.
 
 Then name the protocol, that file, and the percentage by which the modulus may stray from its first
 point. VISUAL or EDITOR names your editor.
@@ -121,6 +130,7 @@ Regions:
   limit was 6 places has the same value as it had then.
 - An amplitude sweep's points are all the rows with exactly its material's name and its temperature,
   and no others. A material with no rows has no region.
+- Measurements are accepted only if every sweep has two points or more.
 - A sweep's region runs from its lowest strain to the last one before the modulus first strays beyond
   the percentage. The comparison is exact and can't overflow.
 - A material's region at a temperature is that of the sweep measured there, or else the strains that
@@ -171,8 +181,8 @@ Piped input:
 
 - Parsing the CSV, a step's settings and the commands, and that a good CSV or protocol is accepted.
   That includes finding the column `temperature_c`, and reading its numbers, and splitting a modulus.
-- That measurements are refused if two materials' names only look the same, or differ only in case,
-  or if two of a material's temperatures are less than 1 C apart.
+- That measurements are refused if two materials' names are look-alikes, or if two of a material's
+  temperatures are less than 1 C apart, and which line is given for a sweep of one point.
 - All that's printed, including the list's numbers, the flags on its steps, a rejection's bounds, which
   reason it gives for having no region, a draft's notes, the warning about another percentage, and
   that a change prints no needless warnings.

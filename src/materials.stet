@@ -21,7 +21,9 @@ fn is_name(text: Str) -> Bool {
 pub type Regions = Map<Text, Profile>
 
 // One material's amplitude sweeps, by temperature. Without that column there's one, under none.
-type Sweeps = Map<Celsius?, Sweep>
+type Sweeps = Map<Celsius?, MeasuredSweep>
+
+data MeasuredSweep { first_line: Int, points: Sweep }
 
 // Decimals are read as text, since instruments write 1.2e3, which csv doesn't take for one.
 data Point {
@@ -40,6 +42,7 @@ pub type Unusable =
   | too_close(line: Int, sweep: Text, earlier: SetPoint)
   | look_alike(line: Int, material: Text, earlier: LookAlike)
   | no_plateau(sweep: Text)
+  | one_point(line: Int, sweep: Text)
 
 pub Unusable is Shown {
   fn text(self) -> Text {
@@ -54,6 +57,7 @@ pub Unusable is Shown {
       ) => "line {line}: {material} looks like the name on line {earlier.line}, "
         + if earlier.has_other_case { "apart from its case" } else { "but has other characters" }
       :no_plateau(sweep) => "the modulus of {sweep} at its lowest strain must be above 0"
+      :one_point(line, sweep) => "line {line}: the sweep of {sweep} has only one point"
     }
   }
 }
@@ -73,23 +77,40 @@ pub fn read_regions(text: Str, tolerance: Tolerance) -> Regions {
   // No row is alone in its sweep, as one with a slip in its name or its temperature would be.
   claim if succeeds {
     last read_sweeps(text) returned measured and every _, sweeps in measured {
-      every _, sweep in sweeps { sweep.size >= 2 }
+      every _, sweep in sweeps { sweep.points.size >= 2 }
     }
   }
 
+  measured = read_sweeps(text)
   var regions = Regions()
-  for material, sweeps in read_sweeps(text) {
-    regions[material] = profile_of(material, sweeps, tolerance)
+  for material, sweeps in measured { regions[material] = profile_of(material, sweeps, tolerance) }
+  if first_lone_row(measured) is some((line, sweep)) { fail Unusable.one_point(line, sweep) }
+  regions
+}
+
+// Returns the earliest line whose sweep has no other, and that sweep's label.
+fn first_lone_row(measured: Map<Text, Sweeps>) -> (Int, Text)? {
+  claim (result is none) == every _, sweeps in measured {
+    every _, sweep in sweeps { sweep.points.size >= 2 }
   }
 
-  regions
+  var first: (Int, Text)? = none
+  for material, sweeps in measured {
+    for temperature, sweep in sweeps {
+      if sweep.points.size >= 2 { continue }
+      if first is some((line, _)) and line < sweep.first_line { continue }
+      first = (sweep.first_line, label(material, temperature))
+    }
+  }
+
+  first
 }
 
 spec fn is_profile_of(profile: Profile, sweeps: Sweeps, tolerance: Tolerance) -> Bool {
   every temperature: Celsius? {
     if sweeps.get(temperature) is some(sweep) {
       profile.regions.has(temperature)
-        and region.linear_region(sweep, tolerance) == profile.regions[temperature]
+        and region.linear_region(sweep.points, tolerance) == profile.regions[temperature]
     } else {
       not profile.regions.has(temperature)
     }
@@ -101,7 +122,7 @@ fn profile_of(material: Str, sweeps: Sweeps, tolerance: Tolerance) -> Profile {
 
   var regions = Map<Celsius?, Region>()
   for temperature, sweep in sweeps {
-    regions[temperature] = region.linear_region(sweep, tolerance)
+    regions[temperature] = region.linear_region(sweep.points, tolerance)
       else fail Unusable.no_plateau(label(material, temperature))
   }
 
@@ -118,7 +139,7 @@ fn read_sweeps(text: Str) -> Map<Text, Sweeps> {
   claim if succeeds {
     every material, sweeps in result {
       every temperature, sweep in sweeps {
-        every strain, _ in sweep { was_read(material, temperature, strain) }
+        every strain, _ in sweep.points { was_read(material, temperature, strain) }
       }
     }
   }
@@ -170,7 +191,14 @@ fn read_sweeps(text: Str) -> Map<Text, Sweeps> {
       fail Unusable.too_close(rows.line, label(point.material, set), earlier)
     }
 
-    if not add_point(edit measured, point.material, temperature, point.strain_ppm, modulus) {
+    if not add_point(
+      edit measured,
+      point.material,
+      temperature,
+      point.strain_ppm,
+      modulus,
+      rows.line,
+    ) {
       fail Unusable.repeated(rows.line, label(point.material, temperature), point.strain_ppm)
     }
   }
@@ -189,6 +217,7 @@ fn add_point(
   temperature: Celsius?,
   strain: Strain,
   modulus: Modulus,
+  line: Int,
 ) -> Bool {
   claim result == (modulus_at(old measured, material, temperature, strain) is none)
   claim if result {
@@ -208,8 +237,9 @@ fn add_point(
   }
 
   edit sweeps = measured.get_or_insert(material, Sweeps())
-  edit sweep = sweeps.get_or_insert(temperature, Sweep())
-  sweep.put(strain, modulus) is none
+  edit sweep =
+    sweeps.get_or_insert(temperature, MeasuredSweep { first_line: line, points: Sweep() })
+  sweep.points.put(strain, modulus) is none
 }
 
 spec fn modulus_at(
@@ -219,7 +249,7 @@ spec fn modulus_at(
   strain: Strain,
 ) -> Modulus? {
   sweeps = try measured.get(material)
-  (try sweeps.get(temperature)).get(strain)
+  (try sweeps.get(temperature)).points.get(strain)
 }
 
 // A Point can't tell a blank cell from a missing column. This trims the names as csv does.
