@@ -1420,3 +1420,18 @@ test "so is a row that's alone at its temperature" with scenarios {
     expect_unusable(heading + "100,1000,gel,25\n1000,990,gel,25\n" + rows, reason)
   })
 }
+
+test "ditto marks don't hide the row between them" with scenarios {
+  in_lab(() => {
+    expect_unusable(
+      """
+        material,strain_ppm,storage_modulus_pa,note
+        gel,100,1000,fresh
+        gel,1000,990,"
+        gel,2000,500,"
+        gel,10000,990,reloaded
+        """,
+      "line 3: a quoted cell runs on to the next line",
+    )
+  })
+}

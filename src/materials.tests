@@ -17,6 +17,17 @@ test "an instrument's export may have other columns, spaces, exponents and CR LF
   expect described(text) == "gel A: 10 to 20 ppm"
 }
 
+test "a cell may be quoted within its line" {
+  rows = [
+    "material,strain_ppm,storage_modulus_pa,note,temperature",
+    `gel,100,1000,"fresh, 1"" plate",25.02`,
+    `gel,1000,990,"""",24.98`,
+    `gel,2000,500,"""",25.01`,
+    "gel,10000,990,reloaded,25",
+  ]
+  expect described(rows.join("\r\n") + "\r\n") == "gel: 100 to 1000 ppm"
+}
+
 test "a yielded sample's modulus may be negative, but not its first" {
   expect described(header + "gel,10,5\ngel,20,-0.1\n") == "gel: 10 to 10 ppm"
   expect described(header + "gel,10,0\ngel,20,5\n")
