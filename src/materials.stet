@@ -159,6 +159,13 @@ fn read_sweeps(text: Str) -> Map<Text, Sweeps> {
       and csv.Reader.decode<Point>.calls.size == csv.Reader.next.calls.size - 2
   }
 
+  // Nor is one hidden in a cell of the header or of another row.
+  claim if succeeds {
+    last csv.named_reader returned header and is_one_line(header.names)
+  }
+
+  claim before csv.Reader.decode<Point>(reader, _) { is_one_line(reader.row) }
+
   var measured = Map<Text, Sweeps>(), rows = csv.named_reader(text, ',')
   var names = Names(), set_points = SetPoints()
   has_column = has_temperature_column(rows.names)
@@ -204,6 +211,10 @@ fn read_sweeps(text: Str) -> Map<Text, Sweeps> {
   }
 
   measured
+}
+
+spec fn is_one_line(cells: [Text]) -> Bool {
+  every cell in cells { not cell.has('\n') and not cell.has('\r') }
 }
 
 fn has_sweep(measured: Map<Text, Sweeps>, material: Str, temperature: Celsius?) -> Bool {

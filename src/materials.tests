@@ -252,3 +252,17 @@ test "any other fault is reported before a sweep of one point" {
   )
   expect described(header + "gel,10,5\n" + rows) == reason
 }
+
+test "a cell that spans lines is refused wherever it is, with the line where its row starts" {
+  var rows: List<List<Text>> = [
+    ["material", "temperature_c", "strain_ppm", "storage_modulus_pa", "note"],
+    ["gel", "25", "10", "5", "fresh"],
+    ["gel", "25", "20", "5", ""],
+  ]
+  (row, column, line_break) = (each(0..3), each(0..5), each("\n", "\r\n", "\r"))
+  rows[row][column] = "\"{rows[row][column]}{line_break}{each("", "gel,25,15,1,")}\""
+
+  // Each row comes after a blank line.
+  expect described(rows.map(cells => "\n{cells.join(",")}\n").join(""))
+    == "line {2 * row + 2}: a quoted cell runs on to the next line"
+}
