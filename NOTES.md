@@ -22,7 +22,8 @@ None.
 10. Measurements whose moduli have at most 6 decimal places give the same regions as they did when
     that was the limit.
 11. No row is refused for its modulus's decimal places, if it has 30 or fewer.
-12. In accepted measurements, every row counts in a sweep of two points or more.
+12. In accepted measurements, every row counts in a sweep of two points or more, and none is hidden in
+    another's cell.
 
 ## Other rules
 - Both bounds belong to a region, and a modulus at exactly the percentage is within it. The region
@@ -42,6 +43,8 @@ None.
 - The measurements' rows may be in any order, and other columns are ignored. One bad row, two columns
   with one name, text that isn't UTF-8, or a sweep whose first modulus isn't above 0, stops the
   start or the save.
+- A cell that spans lines, even by a lone CR, is refused with the line where its row starts. Quotes
+  that don't make a valid row, such as one that's never closed, are refused as bad CSV.
 - A sweep of one row is refused only if nothing else is wrong with the measurements, and the earliest
   such line is given. A region may still be a single strain.
 - A measured temperature follows a conditioning step's rules, so 25 equals 25.00, and a blank makes a

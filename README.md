@@ -15,6 +15,9 @@ with these three columns, such as sweeps.csv:
     gel,10000,950
     gel,100000,400
 
+Other columns are ignored. A cell may be quoted, but in no column may it run on to the next line, since
+two ditto marks (`"`) would then hide the rows between them.
+
 A modulus may have up to 30 decimal places, with or without an exponent, as in `3.21456E-03` or
 `1234.5678901234567`, and is never rounded. The places are counted on the number written out in full,
 without trailing zeros, so `1e-30` is accepted and `1.5e-30` isn't. Keep it below 9e12, whatever its
@@ -130,7 +133,8 @@ Regions:
   limit was 6 places has the same value as it had then.
 - An amplitude sweep's points are all the rows with exactly its material's name and its temperature,
   and no others. A material with no rows has no region.
-- Measurements are accepted only if every sweep has two points or more.
+- Measurements are accepted only if every sweep has two points or more, and no cell of a row or of the
+  header has a line break in it.
 - A sweep's region runs from its lowest strain to the last one before the modulus first strays beyond
   the percentage. The comparison is exact and can't overflow.
 - A material's region at a temperature is that of the sweep measured there, or else the strains that

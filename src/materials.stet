@@ -36,6 +36,7 @@ data Point {
 Point is csv.Csv
 
 pub type Unusable =
+  | spans_lines(line: Int)
   | bad_modulus(line: Int)
   | bad_temperature(line: Int)
   | repeated(line: Int, sweep: Text, strain: Int)
@@ -47,6 +48,7 @@ pub type Unusable =
 pub Unusable is Shown {
   fn text(self) -> Text {
     match self {
+      :spans_lines(line) => "line {line}: a quoted cell runs on to the next line"
       :bad_modulus(line) => "line {line}: storage_modulus_pa must be {modulus_rule}"
       :bad_temperature(line) => "line {line}: temperature_c must be {celsius_rule}"
       :repeated(line, sweep, strain) => "line {line}: {sweep} already has a point at {strain} ppm"
@@ -167,6 +169,7 @@ fn read_sweeps(text: Str) -> Map<Text, Sweeps> {
   claim before csv.Reader.decode<Point>(reader, _) { is_one_line(reader.row) }
 
   var measured = Map<Text, Sweeps>(), rows = csv.named_reader(text, ',')
+  check_one_line(rows.names, rows.line)
   var names = Names(), set_points = SetPoints()
   has_column = has_temperature_column(rows.names)
   options = csv.RecordOptions { trim_cells: true, allow_missing: ["temperature_c"] }
@@ -182,6 +185,7 @@ fn read_sweeps(text: Str) -> Map<Text, Sweeps> {
       if has_sweep(measured, material, temperature) { (temperature is not none) == has_column }
     }
 
+    check_one_line(rows.row, rows.line)
     point = rows.decode<Point>(options)
     modulus = Modulus.read(point.storage_modulus_pa) else fail Unusable.bad_modulus(rows.line)
     temperature = point.temperature()
@@ -211,6 +215,11 @@ fn read_sweeps(text: Str) -> Map<Text, Sweeps> {
   }
 
   measured
+}
+
+// CSV allows such a cell, but two ditto marks would make one of all the rows between them.
+fn check_one_line(cells: [Text], line: Int) {
+  if cells.any(cell => cell.has('\n') or cell.has('\r')) { fail Unusable.spans_lines(line) }
 }
 
 spec fn is_one_line(cells: [Text]) -> Bool {
