@@ -1435,3 +1435,20 @@ test "ditto marks don't hide the row between them" with scenarios {
     )
   })
 }
+
+test "a column that only looks like temperature_c doesn't merge the sweeps" with scenarios {
+  in_lab(() => {
+    name = each("Temperature_C", "temperature_c\u{a0}")
+    expect_unusable(
+      lines([
+        "material,{name},strain_ppm,storage_modulus_pa",
+        "gel,25,100,1000",
+        "gel,25,10000,990",
+        "gel,80,200,1000",
+        "gel,80,1000,990",
+        "gel,80,20000,400",
+      ]),
+      "{name} looks like the column temperature_c",
+    )
+  })
+}
