@@ -119,8 +119,8 @@ test "a temperature that's blank, or wouldn't do for a conditioning step, makes 
     == "line 2: temperature_c must be a number from -273.15 up, with at most 2 decimal places"
 }
 
-test "a column of temperatures by any other name is ignored" {
-  name = each("temperature", "Temperature_C", "temperature c", "temperature_c\u{a0}")
+test "a column whose name can be told from temperature_c is ignored" {
+  name = each("temperature", "temperature c", "temp\u{e9}rature_c", "Temperature_F")
   heading = with_temperatures.replace("temperature_c", name)
   expect described(heading + "gel,25,10,5\ngel,80,20,5\ngel,,30,5\n") == "gel: 10 to 30 ppm"
 }
@@ -265,4 +265,38 @@ test "a cell that spans lines is refused wherever it is, with the line where its
   // Each row comes after a blank line.
   expect described(rows.map(cells => "\n{cells.join(",")}\n").join(""))
     == "line {2 * row + 2}: a quoted cell runs on to the next line"
+}
+
+// Tries the character in place of each one of the column's name, and at each place in it.
+fn expect_like_materials(c: Char) {
+  column = "temperature_c"
+  for at in 0..=column.size {
+    for rest in [at, min(at + 1, column.size)] {
+      name = "{column[..at]}{c}{column[rest..]}"
+      if name == column or Material.of(name) is none { continue }
+      is_refused = described(header + flat([column, name])).contains("looks like the name")
+      expect described(header.replace("\n", ",{name}\n") + "gel,10,5,25\ngel,20,5,80\n")
+        == if is_refused {
+          "{name} looks like the column temperature_c"
+        } else {
+          "gel: 10 to 20 ppm"
+        }
+    }
+  }
+}
+
+test "a column is taken for temperature_c just if a material of that name would be" {
+  for code in 0..0x2_0000 {
+    c = Char.of(u32(code)) else continue
+    if c is ',' | '"' { continue }
+    is_near = code < 0x500 or unicode.nfkc("{c}").is_ascii() or unicode.is_default_ignorable(c)
+    if is_near { expect_like_materials(c) }
+  }
+}
+
+test "a look-alike column is refused with or without rows, and beside the real one" {
+  name = each("TEMPERATURE_C", "\u{3000}temperature_c", "temperature_c\u{200e}")
+  heading = "{each(header, with_temperatures).trim()}, {name}\t\n"
+  rows = if heading.starts_with(header.trim()) { "gel,10,5,25\n" } else { "gel,25,10,5,25\n" }
+  expect described(heading + each("", rows)) == "{name} looks like the column temperature_c"
 }
