@@ -48,7 +48,8 @@ None.
 - A sweep of one row is refused only if nothing else is wrong with the measurements, and the earliest
   such line is given. A region may still be a single strain.
 - A measured temperature follows a conditioning step's rules, so 25 equals 25.00, and a blank makes a
-  bad row. Spaces and tabs around the column's name don't matter.
+  bad row. Spaces and tabs around the column's name don't matter. A look-alike of that name is refused
+  even beside the real one.
 - Two temperatures of one material that are less than 1 C apart are refused, with the first line of
   each. Exactly 1 C apart is allowed.
 - With `temperature_c`, a frequency sweep is rejected for the first of these that applies: its material

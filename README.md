@@ -105,9 +105,10 @@ Between two measured temperatures, the region is the strains that lie in the reg
 nearest sweep below and the nearest above. There's none if those share no strain, or beyond the
 material's measured temperatures.
 
-Without that column, a material's region holds at every temperature. **A column by any other name,
-such as `temperature` or `Temperature_C`, is still ignored.** If `regions` shows no temperatures,
-none were read.
+Without that column, a material's region holds at every temperature. A column whose name is a
+look-alike of it, in the ways listed for materials, such as `Temperature_C`, is refused. **One by any
+other name, such as `temperature`, is still ignored.** If `regions` shows no temperatures, none were
+read.
 
 A frequency sweep runs at the temperature of the nearest conditioning step before it, and with the
 column it's rejected if there's no such step. So `insert`, `edit`, `move` and `delete` can leave a
@@ -184,7 +185,8 @@ Piped input:
 ## What's only tested
 
 - Parsing the CSV, a step's settings and the commands, and that a good CSV or protocol is accepted.
-  That includes finding the column `temperature_c`, and reading its numbers, and splitting a modulus.
+  That includes finding the column `temperature_c`, refusing its look-alikes, reading its numbers, and
+  splitting a modulus.
 - That measurements are refused if two materials' names are look-alikes, or if two of a material's
   temperatures are less than 1 C apart, and which line is given for a sweep of one point.
 - All that's printed, including the list's numbers, the flags on its steps, a rejection's bounds, which

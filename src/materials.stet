@@ -37,6 +37,7 @@ Point is csv.Csv
 
 pub type Unusable =
   | spans_lines(line: Int)
+  | look_alike_column(name: Text)
   | bad_modulus(line: Int)
   | bad_temperature(line: Int)
   | repeated(line: Int, sweep: Text, strain: Int)
@@ -49,6 +50,7 @@ pub Unusable is Shown {
   fn text(self) -> Text {
     match self {
       :spans_lines(line) => "line {line}: a quoted cell runs on to the next line"
+      :look_alike_column(name) => "{name} looks like the column temperature_c"
       :bad_modulus(line) => "line {line}: storage_modulus_pa must be {modulus_rule}"
       :bad_temperature(line) => "line {line}: temperature_c must be {celsius_rule}"
       :repeated(line, sweep, strain) => "line {line}: {sweep} already has a point at {strain} ppm"
@@ -274,7 +276,15 @@ spec fn modulus_at(
 
 // A Point can't tell a blank cell from a missing column. This trims the names as csv does.
 fn has_temperature_column(names: [Text]) -> Bool {
-  names.any(name => name.trim_chars(blank) == "temperature_c")
+  columns = names.map(name => name.trim_chars(blank))
+  for column in columns {
+    // If a look-alike were ignored, the sweeps at all its temperatures would be merged.
+    if column != "temperature_c" and spelling.are_alike(column, "temperature_c") {
+      fail Unusable.look_alike_column(column)
+    }
+  }
+
+  columns.has("temperature_c")
 }
 
 const blank = ascii_set(" \t")

@@ -25,6 +25,12 @@ pub fn Names.add(edit self, text: Str, line: Int) -> LookAlike? {
   none
 }
 
+// Whether `Names` would take one of these for the other.
+pub fn are_alike(name: Str, other: Str) -> Bool {
+  (first, second) = (appearance(name), appearance(other))
+  caseless(first) == caseless(second) and not has_other_i(first, second)
+}
+
 // Two names with one appearance differ only by invisible characters, or in how a letter or a space
 // is encoded.
 fn appearance(name: Str) -> Text {
