@@ -1452,3 +1452,18 @@ test "a column that only looks like temperature_c doesn't merge the sweeps" with
     )
   })
 }
+
+test "an empty file, or a wrong header with no rows, isn't taken for measurements" with scenarios {
+  in_lab(() => {
+    (text, column, hint): (Text, Text, Text) = each(
+      ("", "material", ""),
+      ("foo,bar\n", "material", " (no field matches 'foo' or 'bar')"),
+      (
+        "material,strain_ppm,loss_modulus_pa\n",
+        "storage_modulus_pa",
+        " (no field matches 'loss_modulus_pa')",
+      ),
+    )
+    expect_unusable(text, "{column}: there's no column with this name{hint}, on line 1")
+  })
+}

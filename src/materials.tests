@@ -35,7 +35,8 @@ test "a yielded sample's modulus may be negative, but not its first" {
 }
 
 test "a lab may have measured nothing yet" {
-  text = each("", header, with_temperatures)
+  text =
+    each(header, with_temperatures, "storage_modulus_pa,material, temperature_c\t,strain_ppm\n")
   expect described(text) == "No material has been measured."
   expect describe_at(read_regions(text, 5), each(none, 25)) == ["No material has been measured."]
 }
