@@ -41,6 +41,30 @@ test "a lab may have measured nothing yet" {
   expect describe_at(read_regions(text, 5), each(none, 25)) == ["No material has been measured."]
 }
 
+type Column = material | strain_ppm | storage_modulus_pa | temperature_c | note
+
+test "a header is refused for the first column that it lacks, with or without rows" (
+  columns: Set<Column>,
+  has_rows: Bool,
+) {
+  var text = columns.map(column => column.name).join(",") + "\n"
+  if has_rows {
+    for strain in [10, 20] {
+      text.add(
+        columns.map(column => if column is :strain_ppm { "{strain}" } else { "5" }).join(",")
+      )
+      text.add("\n")
+    }
+  }
+
+  needed: List<Column> = [:material, :strain_ppm, :storage_modulus_pa]
+  if needed.first_where(column => not columns.has(column)) is some(missing) {
+    expect described(text).starts_with("{missing.name}: there's no column with this name")
+  } else {
+    expect read_regions(text, 5).size == Int(has_rows)
+  }
+}
+
 test "a second point at one strain is refused" {
   expect described(header + "gel,10,5\nwax,10,5\ngel,10,6\n")
     == "line 4: gel already has a point at 10 ppm"
