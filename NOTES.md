@@ -43,6 +43,8 @@ None.
 - The measurements' rows may be in any order, and other columns are ignored. One bad row, two columns
   with one name, text that isn't UTF-8, or a sweep whose first modulus isn't above 0, stops the
   start or the save.
+- A header that lacks several columns is refused for the first of `material`, `strain_ppm` and
+  `storage_modulus_pa` that's missing.
 - A cell that spans lines, even by a lone CR, is refused with the line where its row starts. Quotes
   that don't make a valid row, such as one that's never closed, are refused as bad CSV.
 - A sweep of one row is refused only if nothing else is wrong with the measurements, and the earliest

@@ -15,8 +15,9 @@ with these three columns, such as sweeps.csv:
     gel,10000,950
     gel,100000,400
 
-Other columns are ignored. A cell may be quoted, but in no column may it run on to the next line, since
-two ditto marks (`"`) would then hide the rows between them.
+The header needs all three even if there are no rows yet, so an empty file is refused. Other columns
+are ignored. A cell may be quoted, but in no column may it run on to the next line, since two ditto
+marks (`"`) would then hide the rows between them.
 
 A modulus may have up to 30 decimal places, with or without an exponent, as in `3.21456E-03` or
 `1234.5678901234567`, and is never rounded. The places are counted on the number written out in full,
@@ -187,6 +188,7 @@ Piped input:
 - Parsing the CSV, a step's settings and the commands, and that a good CSV or protocol is accepted.
   That includes finding the column `temperature_c`, refusing its look-alikes, reading its numbers, and
   splitting a modulus.
+- That a header is refused if it lacks a column, with or without rows.
 - That measurements are refused if two materials' names are look-alikes, or if two of a material's
   temperatures are less than 1 C apart, and which line is given for a sweep of one point.
 - All that's printed, including the list's numbers, the flags on its steps, a rejection's bounds, which

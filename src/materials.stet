@@ -35,6 +35,8 @@ data Point {
 
 Point is csv.Csv
 
+const point_options = csv.RecordOptions { trim_cells: true, allow_missing: ["temperature_c"] }
+
 pub type Unusable =
   | spans_lines(line: Int)
   | look_alike_column(name: Text)
@@ -86,6 +88,10 @@ pub fn read_regions(text: Str, tolerance: Tolerance) -> Regions {
   }
 
   measured = read_sweeps(text)
+
+  // Decoding a row checks the header. If there was no row, this checks it in the same way.
+  if measured.is_empty() { _ = csv.decode<Point>(text, ',', point_options) }
+
   var regions = Regions()
   for material, sweeps in measured { regions[material] = profile_of(material, sweeps, tolerance) }
   if first_lone_row(measured) is some((line, sweep)) { fail Unusable.one_point(line, sweep) }
@@ -174,7 +180,6 @@ fn read_sweeps(text: Str) -> Map<Text, Sweeps> {
   check_one_line(rows.names, rows.line)
   var names = Names(), set_points = SetPoints()
   has_column = has_temperature_column(rows.names)
-  options = csv.RecordOptions { trim_cells: true, allow_missing: ["temperature_c"] }
   while rows.next() {
     invariant every csv.Reader.decode<Point>(_, _) returned point { has_point(measured, point) }
     invariant every material: Text, temperature: Celsius?, strain: Strain {
@@ -188,7 +193,7 @@ fn read_sweeps(text: Str) -> Map<Text, Sweeps> {
     }
 
     check_one_line(rows.row, rows.line)
-    point = rows.decode<Point>(options)
+    point = rows.decode<Point>(point_options)
     modulus = Modulus.read(point.storage_modulus_pa) else fail Unusable.bad_modulus(rows.line)
     temperature = point.temperature()
     if (temperature is not none) != has_column { fail Unusable.bad_temperature(rows.line) }
