@@ -1102,6 +1102,34 @@ test "Ctrl-C at a dumb terminal's question drops the step, and keeps unsaved cha
   })
 }
 
+test "so does an interrupt that's sent to the program at any other terminal's question"
+    with scenarios {
+  in_lab(() => {
+    will_type([gel_at(10_001)])
+    run = start_command("TERM=xterm {usual}", has_terminal: true)
+    press(run, "delete 1\r", "Deleted")
+    press(run, "edit 2\r", "[Y/n]")
+    run.signal(:int)
+    expect run.wait_for_exit(1m) is none
+    expect enter(run, "list") == lines(["1. {amplitude}", "2. {frequency}"])
+  })
+}
+
+test "lines that come with the answer are run in order" with scenarios {
+  in_lab(() => {
+    will_type([gel_at(10_001)])
+    run = start_command("TERM={each("dumb", "xterm")} {usual}", has_terminal: true)
+    press(run, "delete 1\r", "Deleted")
+    press(run, "edit 2\r", "/n]")
+    expect enter(run, "n\rdelete 1\rsave\rquit").ends_with(lines([
+      "The protocol is unchanged.",
+      "Deleted step 1: {amplitude}",
+      "Saved 1 step.",
+    ]))
+    expect run.exit_code() == 0
+  })
+}
+
 test "Ctrl-C at the prompt doesn't lose unsaved changes" with scenarios {
   in_lab(() => {
     run = start_command(usual, has_terminal: true)

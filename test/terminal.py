@@ -128,3 +128,44 @@ for earlier, command in [("delete 3", c) for c in changes + others] + [("", c) f
         assert os.waitstatus_to_exitcode(os.waitpid(child, 0)[1]) == 0, (earlier, command)
         saved.append(open("p.json").read())
     assert saved[0] == saved[1], (earlier, command)
+
+with open("too_high.sh", "w") as editor:
+    editor.write(r"""if grep -q 500 "$1"; then strain=5000; else strain=500; fi
+printf 'material = gel\nstrain_ppm = %s\nstart_hz = 100\nend_hz = 0.1\n' "$strain" > "$1"
+""")
+
+
+def start_unsaved(term):
+    """Starts with an unsaved step at 500 ppm, every edit of which is rejected."""
+    global child, terminal
+    write_protocol(0)
+    child, terminal = start(term, "sh too_high.sh")
+    press("insert frequency\r", "Inserted step 1", "> ")
+
+
+def expect_saved():
+    assert os.waitstatus_to_exitcode(os.waitpid(child, 0)[1]) == 0
+    assert [entry["step"]["strain_ppm"] for entry in json.load(open("p.json"))["steps"]] == [500]
+    os.close(terminal)
+
+
+def spin(seconds):
+    """Waits for less time than a sleep can."""
+    end = time.perf_counter() + seconds
+    while time.perf_counter() < end:
+        pass
+
+
+# A burst of Ctrl-Cs at the question drops just that edit.
+start_unsaved("xterm")
+for _ in range(20):
+    press("edit 1\r", "[Y/n]")
+    for _ in range(30):
+        os.write(terminal, b"\x03")
+        spin(50e-6)
+    press("list\r", "1. frequency sweep of gel at 500 ppm", "> ")
+
+# Lines that come with the answer are run.
+press("edit 1\r", "[Y/n]")
+press("n\rsave\rquit\r", "The protocol is unchanged.", "Saved 1 step.")
+expect_saved()
