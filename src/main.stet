@@ -3,6 +3,7 @@ import cli
 import file_changes
 import io
 import screen_io
+import sockets
 import system
 import user
 import ./command
@@ -68,6 +69,14 @@ claim before Session.run(_, _) {
 claim before file_changes.Snapshot.replace_if_unchanged(_, path, _, _) {
   last cli.read<Options> returned options and path == options.protocol.path()
 }
+
+// No Ctrl-C can end the program unasked. `Signals.catch` may, since a second one cuts short the
+// cleanup after the first, so it's only used to ignore them.
+claim never uses Signals.catch except [sockets.ignore_signals, user.any_editor]
+claim never uses Signals.exit_with_signal except [technician.read_command]
+
+// Input is read only by these, which leave the lines after theirs for whoever reads next.
+claim never uses Stdin except [technician.read_line, technician.read_typed_line]
 
 // Edits a rheometer test protocol. Once it has started, type help for the commands.
 data Options {
@@ -163,6 +172,8 @@ fn run_commands(edit session: Session) -> u8 {
 
 // At a terminal, it takes a second Ctrl-D to discard unsaved changes.
 fn next_line(session: Session) -> Text? {
+  claim if session.has_unsaved_changes() { Signals.exit_with_signal never called }
+
   is_unsaved = session.has_unsaved_changes()
   line = technician.read_command(is_unsaved)
   if line is not none or not is_unsaved or not technician.is_at_terminal() { return line }

@@ -1,5 +1,6 @@
 #!/usr/bin/env python3
 """Uses the built program, $PROGRAM, at a real terminal, with an editor that reads from it too."""
+import itertools
 import json
 import os
 import pty
@@ -169,3 +170,35 @@ for _ in range(20):
 press("edit 1\r", "[Y/n]")
 press("n\rsave\rquit\r", "The protocol is unchanged.", "Saved 1 step.")
 expect_saved()
+
+# From the moment that "rejected" appears, Ctrl-C drops the edit and does nothing else, however it
+# comes and however often. The command that's typed right after it is run.
+DROPPED, KEPT = "The protocol is unchanged.", "1. frequency sweep of gel at 500 ppm"
+interrupts = [lambda: os.write(terminal, b"\x03"), lambda: os.kill(child, signal.SIGINT)]
+for term in ["xterm", "dumb"]:
+    start_unsaved(term)
+    for interrupt, count, delay in itertools.product(interrupts, [1, 2, 30], range(0, 500, 20)):
+        press("edit 1\r", "rejected")
+        spin(delay * 1e-6)
+        for _ in range(count):
+            interrupt()
+            spin(50e-6)
+        # Ctrl-C makes a terminal discard output, so only the list's is sure to be shown.
+        press("list\r", KEPT, "> ")
+
+    for _ in range(20):
+        press("edit 1\r", "/n]")
+        press("\x03list\r", DROPPED, KEPT, "> ")
+
+    # It's no different if Ctrl-S holds up the rejection, or the question when it's asked again.
+    for is_asked in [False, True]:
+        if is_asked:
+            press("edit 1\r", "/n]")
+        press("\x13perhaps\r" if is_asked else "\x13edit 1\r")
+        for _ in range(3):
+            time.sleep(0.5)
+            os.kill(child, signal.SIGINT)
+        press("\x11", DROPPED, "> ")
+
+    press("save\rquit\r", "Saved 1 step.")
+    expect_saved()
