@@ -24,6 +24,7 @@ None.
 11. No row is refused for its modulus's decimal places, if it has 30 or fewer.
 12. In accepted measurements, every row counts in a sweep of two points or more, and none is hidden in
     another's cell.
+13. Ctrl-C at or around the question never loses my unsaved changes.
 
 ## Other rules
 - Both bounds belong to a region, and a modulus at exactly the percentage is within it. The region
@@ -84,7 +85,11 @@ None.
   change its kind.
 - A step's settings are read as UTF-8, and an invalid byte becomes the character U+FFFD.
 - An editor that fails abandons the step. If it had saved a draft, the message says where that is.
-- Ctrl-C or Ctrl-D at a terminal's question drops the step, and so does the end of piped input.
+- Ctrl-C or Ctrl-D at a terminal's question drops the step, and so does the end of piped input. Ctrl-C
+  counts from when the rejection is printed, and any further ones count at the prompt. `kill -INT` is
+  the same, even if the program was started with that signal ignored.
+- Enter alone answers yes at a terminal. With TERM=dumb or piped input, the question is asked again.
+- Lines that come with the answer, or after a Ctrl-C, are run in order as commands.
 - While there are unsaved changes, Ctrl-C at the prompt only cancels the line, and it takes two
   Ctrl-Ds to leave. Closing the terminal loses them.
 - There's no recovery file, and no way to save elsewhere, even if the protocol's folder is missing or

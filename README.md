@@ -56,7 +56,8 @@ The editor opens on the step's settings. Fill them in, save and leave:
 That strain is too high, so answer y and change it to 5000:
 
     rejected: 20000 ppm is outside the linear region of gel, 100 to 10000 ppm
-    Edit the step again? If not, it's dropped. [Y/n] y
+    Edit the step again? If not, it's dropped. [Y/n]
+    y
     Inserted step 1: frequency sweep of gel at 5000 ppm, from 100 to 0.1 Hz
     > save
     Saved 1 step.
@@ -176,6 +177,8 @@ Opening, saving and leaving:
   asks for whatever it finds there to be replaced. Noticing a change is only tested.
 - `quit` leaves only if your steps are the ones that you opened or last successfully saved. With any
   others, only `quit!` gives exit code 0.
+- The program never decides to end at a Ctrl-C while there are unsaved changes. That it catches every
+  Ctrl-C at a terminal, so that none ends it unasked, is only tested.
 
 Piped input:
 - After a command fails or isn't understood, no later one is run.
@@ -194,7 +197,8 @@ Piped input:
 - All that's printed, including the list's numbers, the flags on its steps, a rejection's bounds, which
   reason it gives for having no region, a draft's notes, the warning about another percentage, and
   that a change prints no needless warnings.
-- Opening the editor, asking the question, and what Ctrl-C and Ctrl-D do.
+- Opening the editor, asking the question, what Ctrl-C and Ctrl-D do, and that lines which come with
+  the answer are run in order.
 - That `quit` is refused after a save that failed but may have replaced the file.
 - That a save is all or nothing through a kill, a power cut or a failing disk, and that someone
   else's change is noticed. That's checked just before the write, so a change that another kind of

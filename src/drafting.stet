@@ -1,5 +1,4 @@
 // Has the technician edit one step, until it's accepted or they give it up.
-import io
 import ./form
 import ./materials { Regions }
 import ./step { Kind, Step, is_meaningful }
@@ -65,8 +64,7 @@ pub fn draft_step(
     invariant questions() == drafts() - 1
 
     step = accept(kind, draft, regions, temperature) catch e {
-      io.print_error("rejected: {e}")
-      if not technician.wants_to_edit_again() { return none }
+      if not technician.wants_to_edit_again("rejected: {e}") { return none }
       draft = technician.edit_text(
         notes([heading, "Rejected: {e}"]) + without_notes(draft) + notes(footer)
       )

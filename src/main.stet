@@ -2,7 +2,6 @@
 import cli
 import file_changes
 import io
-import screen_io
 import sockets
 import system
 import user
@@ -152,7 +151,6 @@ fn run_commands(edit session: Session) -> u8 {
     }
 
     next = run_line(edit session, line) catch e {
-      if e is screen_io.Interrupted(_) { return 1 }  // A signal is ending the program.
       io.print_error("error: {e}")
       if technician.is_at_terminal() { continue }
 

@@ -1056,6 +1056,8 @@ fn press(run: HostProcess, keys: Str, expected: Str) {
   expect becomes_true(5s, () => run.terminal_output()[shown..].contains(expected))
 }
 
+type Dropping = no | ctrl_c | ctrl_d
+
 test "at a terminal, Enter edits a rejected step again, and n, Ctrl-C or Ctrl-D drops it"
     with scenarios {
   in_lab(() => {
@@ -1064,9 +1066,21 @@ test "at a terminal, Enter edits a rejected step again, and n, Ctrl-C or Ctrl-D 
     press(run, "edit 3\r", "[Y/n]")
     expect run.terminal_output().contains(too_high)
     press(run, "\r", "99 ppm is outside")
-    press(run, each("n\r", "\u{3}", "\u{4}"), "The protocol is unchanged.")
-    press(run, "oops\r", "that isn't a command")
-    run.type_text("quit\r")
+
+    // The simulated terminal doesn't act on those keys, so this does what a real one would.
+    way = each(Dropping.all)
+    match way {
+      :no => run.type_text("n\r")
+      :ctrl_c => run.signal(:int)
+      :ctrl_d => run.close_input()
+    }
+
+    expect becomes_true(5s, () => run.terminal_output().contains("The protocol is unchanged."))
+    if way is not :ctrl_d {
+      press(run, "oops\r", "that isn't a command")
+      run.type_text("quit\r")
+    }
+
     expect run.wait_for_exit(5s) == 0
   })
 }
@@ -1077,6 +1091,8 @@ test "a dumb terminal is asked in plain lines" with scenarios {
     run = start_command("TERM=dumb {usual}", has_terminal: true)
     press(run, "edit 3\r", question)
     press(run, "perhaps\r", question)
+    press(run, "\r", question)
+    expect read_file("shown/2") is none
     press(run, "n\r", "The protocol is unchanged.")
     run.type_text("quit\r")
     expect run.wait_for_exit(5s) == 0

@@ -1,12 +1,10 @@
 // The ways of hearing from the technician: a line of input, a question, and their editor.
 import exec { ExitStatus }
 import io
-import screen_io
-import sockets
+import sockets { SignalQueue }
 import system
-import terminal
+import tasks
 import user
-import extra/prompt
 
 pub fn is_at_terminal() -> Bool { Terminal.is_terminal(:input) }
 
@@ -25,34 +23,73 @@ pub fn read_command(has_unsaved_changes: Bool) -> Text? {
 
   _ = Stdout.flush()
   _ = Stderr.write("> ")
-  line = read_typed_line(has_unsaved_changes)
-  if line is none { io.print_error("") }  // Neither Ctrl-C nor Ctrl-D ends the prompt's line.
-  line
+  typed = sockets.receive_signals([:int], ctrl_cs => {
+    loop {
+      attempt = read_typed_line(ctrl_cs)
+      if attempt is not :ctrl_c or not has_unsaved_changes { return attempt }
+    }
+  })
+
+  if typed is :line(line) { return line }
+  if typed is :ctrl_c { Signals.exit_with_signal(:int) }
+  io.print_error("")  // Neither Ctrl-C nor Ctrl-D ends the prompt's line.
+  none
 }
+
+type Typed = line(Text) | ctrl_c | ended
 
 // This goes byte by byte, so that Ctrl-C cancels what Ctrl-D has already sent of a line, and
 // nothing that's typed after it.
-fn read_typed_line(has_unsaved_changes: Bool) -> Text? {
+fn read_typed_line(ctrl_cs: SignalQueue) -> Typed {
   var line = List<u8>()
   loop {
-    (typed, signal) = sockets.until_signal([:int], 5s, () => Stdin.read(1))
-    if signal is some(ctrl_c) {
-      if not has_unsaved_changes {
-        Signals.exit_with_signal(ctrl_c)
-        return none
-      }
-
-      line.clear()
-    }
-
-    match typed {
-      :ok(byte) => if byte == "\n".bytes { return line.utf8_lossy() } else { line.extend(byte) }
-      :closed => return if line.is_empty() { none } else { line.utf8_lossy() }
-      :canceled if signal is not none => {}
+    input = read_byte(ctrl_cs) else return :ctrl_c
+    match input {
+      :ok(byte) => if byte == "\n".bytes { break } else { line.extend(byte) }
+      :closed => if line.is_empty() { return :ended } else { break }
       else => fail TerminalLost {}
     }
   }
+
+  :line(line.utf8_lossy())
 }
+
+// Returns none at a Ctrl-C.
+fn read_byte(ctrl_cs: SignalQueue) -> Stdin.read? {
+  if Backlog.remove() is some(early) { return early }
+  (input, signal) = tasks.race(
+    () => Stdin.read(1),
+    () => {
+      received = ctrl_cs.next()
+
+      // A read that's canceled just as it finds a Ctrl-D loses it, so let one that has come finish.
+      _ = tasks.sleep(10ms)
+      received
+    },
+  )
+
+  // The read can win even with a key that was pressed after a Ctrl-C. This takes any that's still
+  // queued, which would otherwise cancel that key too.
+  overtaken = ctrl_cs.next(wait: 0s)
+  if signal is none and overtaken is none { return input }
+  if input is not :canceled { Backlog.put(input) }
+  none
+}
+
+// Keeps what was read along with a Ctrl-C, since it belongs to the next command.
+port Backlog {
+  put(input: Stdin.read)
+  remove() -> Stdin.read?
+}
+
+type HeldInput { input: Stdin.read? = none }
+
+HeldInput is Backlog {
+  fn put(edit self, input: Stdin.read) { @input = input }
+  fn remove(edit self) -> Stdin.read? { @input.take() }
+}
+
+default Backlog = HeldInput {}
 
 pub data TerminalLost {}
 
@@ -62,8 +99,8 @@ pub TerminalLost is Shown {
 
 const question = "Edit the step again? If not, it's dropped."
 
-// Ctrl-C, Ctrl-D and the end of the input drop the step.
-pub fn wants_to_edit_again() -> Bool {
+// Prints the rejection, and asks. Ctrl-C, Ctrl-D and the end of the input drop the step.
+pub fn wants_to_edit_again(rejection: Str) -> Bool {
   // No piped command is thrown away as a mistyped answer.
   claim if succeeds and is_at_terminal never returned true {
     every read_line returned input {
@@ -71,25 +108,19 @@ pub fn wants_to_edit_again() -> Bool {
     }
   }
 
-  if not is_at_terminal() { return ask_in_plain_lines() }
-
-  terminal.prompt(screen => with screen_io.ScreenIo = screen {
-    prompt.confirm(question, true) catch _ { false }
-  }) catch terminal.NoTerminal(_) {
-    ask_at_dumb_terminal()
+  if not is_at_terminal() {
+    io.print_error(rejection)
+    return ask_pipe()
   }
-}
 
-// Here Ctrl-C is a signal, which would end the program and lose any unsaved changes.
-fn ask_at_dumb_terminal() -> Bool {
-  (answer, signal) = sockets.until_signal([:int], 5s, () => {
-    ask_in_plain_lines() catch io.Error { reason: :canceled, .. } { false }
+  // A Ctrl-C counts from the moment that the rejection can be seen.
+  sockets.receive_signals([:int], ctrl_cs => {
+    io.print_error(rejection)
+    ask_terminal(ctrl_cs)
   })
-
-  answer and signal is none
 }
 
-fn ask_in_plain_lines() -> Bool {
+fn ask_pipe() -> Bool {
   loop {
     io.print_error("{question} [y/n]")
     answer = read_line() else return false
@@ -97,8 +128,31 @@ fn ask_in_plain_lines() -> Bool {
       "y" | "yes" => return true
       "n" | "no" => return false
       "" => {}
-      else => if not is_at_terminal() { fail NotAnAnswer { line: answer } }
+      else => fail NotAnAnswer { line: answer }
     }
+  }
+}
+
+fn ask_terminal(ctrl_cs: SignalQueue) -> Bool {
+  enter_means_yes = not (Env.get("TERM") is some(name) and name == "dumb")
+  loop {
+    show("{question} {if enter_means_yes { "[Y/n]" } else { "[y/n]" }}")
+    :line(answer) = read_typed_line(ctrl_cs) else return false
+    match answer.trim().lower_ascii() {
+      "y" | "yes" => return true
+      "n" | "no" => return false
+      "" if enter_means_yes => return true
+      else => {}
+    }
+  }
+}
+
+// Prints the line at the terminal, even if standard error goes elsewhere.
+fn show(line: Str) {
+  if Terminal.is_terminal(:output) and not Terminal.is_terminal(:error) {
+    Console.print(line)
+  } else {
+    io.print_error(line)
   }
 }
 

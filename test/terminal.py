@@ -17,12 +17,14 @@ printf 'material = gel\nstrain_ppm = %s\nstart_hz = 100\nend_hz = 0.1\n' "$strai
 """)
 
 
-def start(term, editor="sh editor.sh"):
+def start(term, editor="sh editor.sh", log=None):
     """Returns the program's process id and its terminal."""
     child, terminal = pty.fork()
     if child == 0:
         signal.signal(signal.SIGINT, signal.SIG_DFL)  # A background job inherits an ignored one.
         os.environ.update(VISUAL=editor, TERM=term)
+        if log:
+            os.dup2(os.open(log, os.O_WRONLY | os.O_CREAT), 2)
         os.execv(os.environ["PROGRAM"], ["oscillate", "p.json", "sweeps.csv", "-t", "5"])
     return child, terminal
 
@@ -172,7 +174,7 @@ press("n\rsave\rquit\r", "The protocol is unchanged.", "Saved 1 step.")
 expect_saved()
 
 # From the moment that "rejected" appears, Ctrl-C drops the edit and does nothing else, however it
-# comes and however often. The command that's typed right after it is run.
+# comes and however often. What's typed right after it goes to the prompt.
 DROPPED, KEPT = "The protocol is unchanged.", "1. frequency sweep of gel at 500 ppm"
 interrupts = [lambda: os.write(terminal, b"\x03"), lambda: os.kill(child, signal.SIGINT)]
 for term in ["xterm", "dumb"]:
@@ -189,6 +191,8 @@ for term in ["xterm", "dumb"]:
     for _ in range(20):
         press("edit 1\r", "/n]")
         press("\x03list\r", DROPPED, KEPT, "> ")
+        press("edit 1\r", "/n]")
+        press("\x03\x04", DROPPED, "there are unsaved changes", "> ")
 
     # It's no different if Ctrl-S holds up the rejection, or the question when it's asked again.
     for is_asked in [False, True]:
@@ -202,3 +206,9 @@ for term in ["xterm", "dumb"]:
 
     press("save\rquit\r", "Saved 1 step.")
     expect_saved()
+
+# The question is shown even if the messages go to a file.
+child, terminal = start("xterm", "sh too_high.sh", log="errors.txt")
+press("edit 1\r", "[Y/n]")
+press("n\rquit\r", DROPPED)
+expect_saved()
