@@ -17,15 +17,13 @@ printf 'material = gel\nstrain_ppm = %s\nstart_hz = 100\nend_hz = 0.1\n' "$strai
 """)
 
 
-def start(term, editor="sh editor.sh", log=None):
+def start(term, editor="sh editor.sh", redirection=""):
     """Returns the program's process id and its terminal."""
     child, terminal = pty.fork()
     if child == 0:
         signal.signal(signal.SIGINT, signal.SIG_DFL)  # A background job inherits an ignored one.
         os.environ.update(VISUAL=editor, TERM=term)
-        if log:
-            os.dup2(os.open(log, os.O_WRONLY | os.O_CREAT), 2)
-        os.execv(os.environ["PROGRAM"], ["oscillate", "p.json", "sweeps.csv", "-t", "5"])
+        os.execvp("bash", ["bash", "-c", f'exec "$PROGRAM" p.json sweeps.csv -t 5 {redirection}'])
     return child, terminal
 
 
@@ -208,7 +206,18 @@ for term in ["xterm", "dumb"]:
     expect_saved()
 
 # The question is shown even if the messages go to a file.
-child, terminal = start("xterm", "sh too_high.sh", log="errors.txt")
+child, terminal = start("xterm", "sh too_high.sh", "2> errors.txt")
 press("edit 1\r", "[Y/n]")
 press("n\rquit\r", DROPPED)
 expect_saved()
+
+# Ctrl-C also ends a program that the output is piped to, such as tee. The session outlives it.
+for term, redirection in itertools.product(["xterm", "dumb"], ["> >(exec cat)", "&> >(exec cat)"]):
+    write_protocol(0)
+    child, terminal = start(term, "sh too_high.sh", redirection)
+    press("insert frequency\redit 1\r", "/n]")
+    press("\x03", "^C")
+    time.sleep(0.5)
+    shown = [] if redirection.startswith("&") else [KEPT, "Saved 1 step."]
+    press("list\rsave\rquit\r", *shown)
+    expect_saved()
