@@ -94,6 +94,8 @@ None.
   Ctrl-Ds to leave. Closing the terminal loses them.
 - There's no recovery file, and no way to save elsewhere, even if the protocol's folder is missing or
   read-only.
+- At a terminal, the session goes on if the reader of its output ends, as `| tee` does at Ctrl-C. Later
+  output then goes to standard error.
 - At a terminal, Ctrl-C doesn't stop a command that's running, such as `list` or `save`.
 - A save that the disk fails may still have replaced the file. So its changes count as unsaved until
   a save succeeds, even if they're undone, and that may take `save!`.

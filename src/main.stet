@@ -138,6 +138,9 @@ fn run_commands(edit session: Session) -> u8 {
     }
   }
 
+  // No print can end the session because a Ctrl-C has ended the output's reader.
+  claim never uses Console except [technician.print]
+
   while next_line(session) is some(line) {
     invariant identical(session.measurements.file, (old session).measurements.file)
     invariant session.measurements.tolerance == (old session).measurements.tolerance

@@ -10,6 +10,7 @@ import ./protocol { Protocol, is_accepted, temperature_before, with_step, withou
 import ./protocol_file { ProtocolFile, RejectedStep, rejected_steps }
 import ./region { percentage }
 import ./step { Kind, Step }
+import ./technician { print }
 
 // `saved` is the protocol as it was opened or last saved, or none if a failed save left that in
 // doubt.
@@ -54,7 +55,7 @@ pub fn Session.start(take file: ProtocolFile, take measurements: Measurements) -
 
   found = file.stored()
   protocol = found?.protocol else Protocol {}
-  Console.print(if found is none { "New protocol." } else { "Opened {count(protocol)}." })
+  print(if found is none { "New protocol." } else { "Opened {count(protocol)}." })
   if found?.tolerance is some(recorded) and recorded != measurements.tolerance {
     io.print_error(
       "warning: the protocol was saved with a tolerance of {percentage(recorded)}, "
@@ -168,10 +169,9 @@ pub fn Session.run(edit self, typed: Command) -> Next {
 
   match typed {
     :list => @list()
-    :regions => for line in materials.describe(@measurements.regions) { Console.print(line) }
-    :regions_at(temperature) => {
-      for line in materials.describe_at(@measurements.regions, temperature) { Console.print(line) }
-    }
+    :regions => print_lines(materials.describe(@measurements.regions))
+    :regions_at(temperature) =>
+      print_lines(materials.describe_at(@measurements.regions, temperature))
     :insert(number, kind) => @insert(number else (@protocol.steps.size + 1), kind)
     :change(number) => @change(number)
     :move(source, target) => @apply(:move(source, target), "Step {source} is now step {target}.")
@@ -184,7 +184,7 @@ pub fn Session.run(edit self, typed: Command) -> Next {
       if @has_unsaved_changes() and not discards { fail Refusal.unsaved }
       return :quit
     }
-    :help => Console.print(command.help)
+    :help => print(command.help)
   }
 
   :carry_on
@@ -230,14 +230,19 @@ spec fn was_warned(number: Int) -> Bool {
 }
 
 fn Session.list(self) {
-  if @protocol.steps.is_empty() { Console.print("The protocol has no steps.") }
+  if @protocol.steps.is_empty() { return print("The protocol has no steps.") }
   temperatures = @protocol.temperatures()
+  var lines = List<Text>()
   for index, entry in @protocol.numbered() {
     rejection = entry.step.rejection(@measurements.regions, temperatures[index])
     flag = if rejection is some(reason) { " [rejected: {reason}]" } else { "" }
-    Console.print("{entry.number}. {entry.step.summary()}{flag}")
+    lines.push("{entry.number}. {entry.step.summary()}{flag}")
   }
+
+  print_lines(lines)
 }
+
+fn print_lines(lines: [Text]) { print(lines.join("\n")) }
 
 const unchanged = "The protocol is unchanged."
 
@@ -247,13 +252,13 @@ fn Session.draft(self, number: Int, kind: Kind, settings: Str) -> Step? {
 
 fn Session.insert(edit self, number: Int, kind: Kind) {
   @protocol.check_insertion(number)
-  step = @draft(number, kind, form.blank(kind)) else return Console.print(unchanged)
+  step = @draft(number, kind, form.blank(kind)) else return print(unchanged)
   @apply(:insert(number, step), "Inserted step {number}: {step.summary()}")
 }
 
 fn Session.change(edit self, number: Int) {
   current = @protocol.get(number)
-  step = @draft(number, current.kind(), form.filled(current)) else return Console.print(unchanged)
+  step = @draft(number, current.kind(), form.filled(current)) else return print(unchanged)
   @apply(:replace(number, step), "Changed step {number}: {step.summary()}")
 }
 
@@ -266,7 +271,7 @@ fn Session.apply(edit self, change: Change, confirmation: Str) {
   }
 
   rejected = change.apply(edit @protocol, @measurements.regions)
-  Console.print(confirmation)
+  print(confirmation)
   for index, step in rejected {
     invariant every earlier in rejected[..index] { was_warned(earlier.number) }
 
@@ -290,5 +295,5 @@ fn Session.save(edit self, overwrites: Bool) {
   }
 
   @saved = @protocol
-  Console.print("Saved {count(@protocol)}.")
+  print("Saved {count(@protocol)}.")
 }

@@ -17,6 +17,18 @@ pub fn ignoring_ctrl_c<R, E>(work: fn() -> R fails E) -> R {
   if is_at_terminal() { sockets.ignore_signals([:int], work) } else { work() }
 }
 
+// Ctrl-C also ends a program that the output is piped to, such as tee, and a plain print would then
+// end this one. So at a terminal, a line that can't go down the pipe goes to standard error.
+pub fn print(line: Str) {
+  if not Terminal.is_terminal(:input) or Terminal.is_terminal(:output) {
+    return Console.print(line)
+  }
+
+  io.write_stdout("{line}\n") catch e {
+    if e.reason is :closed { io.print_error(line) } else { Console.print(line) }
+  }
+}
+
 // At a terminal this shows a prompt, and Ctrl-C only cancels the line while there's work to lose.
 pub fn read_command(has_unsaved_changes: Bool) -> Text? {
   if not is_at_terminal() { return read_line() }
@@ -136,7 +148,7 @@ fn ask_pipe() -> Bool {
 fn ask_terminal(ctrl_cs: SignalQueue) -> Bool {
   enter_means_yes = not (Env.get("TERM") is some(name) and name == "dumb")
   loop {
-    show("{question} {if enter_means_yes { "[Y/n]" } else { "[y/n]" }}")
+    show_question("{question} {if enter_means_yes { "[Y/n]" } else { "[y/n]" }}")
     :line(answer) = read_typed_line(ctrl_cs) else return false
     match answer.trim().lower_ascii() {
       "y" | "yes" => return true
@@ -148,9 +160,9 @@ fn ask_terminal(ctrl_cs: SignalQueue) -> Bool {
 }
 
 // Prints the line at the terminal, even if standard error goes elsewhere.
-fn show(line: Str) {
+fn show_question(line: Str) {
   if Terminal.is_terminal(:output) and not Terminal.is_terminal(:error) {
-    Console.print(line)
+    print(line)
   } else {
     io.print_error(line)
   }
