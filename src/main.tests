@@ -49,8 +49,9 @@ fn play_editor() -> u8 {
   io.make_folders("shown")
   run = io.list_names("shown").size + 1
   io.save("shown/{run}", io.read(path))
-  typed = io.read_text("typed/{run}")
-  if typed != ":q" and typed != ":cq" { io.save(path, typed) }
+  bytes = io.read("typed/{run}")
+  typed = bytes.utf8_lossy()
+  if typed != ":q" and typed != ":cq" { io.save(path, bytes) }
   if typed.contains(":cq") { 1 } else { 0 }
 }
 
@@ -578,6 +579,34 @@ test "a mistyped setting or an unmeasured material is rejected in the same way" 
       "rejected: no amplitude sweep has been measured for mud",
       question,
     ])
+  })
+}
+
+const amplitude_settings = "\nfrequency_hz = 1\nstart_strain_ppm = 100\nend_strain_ppm = 100000\n"
+const not_utf8 = "material has a character that couldn't be read; your editor must write UTF-8"
+
+test "a material that's written in Latin-1 is rejected, and in UTF-8 it's accepted" with scenarios {
+  in_lab(() => {
+    remove_file("p.json")
+    write_file("typed/1", concat(["material = ", [0xd6, 0x6c], amplitude_settings]))
+    expect type_in("insert amplitude\nn\nlist") == CommandResult {
+      stdout: lines(["New protocol.", "The protocol is unchanged.", "The protocol has no steps."]),
+      stderr: lines(["rejected: {not_utf8}", question]),
+    }
+
+    write_file("typed/2", "material = Öl" + amplitude_settings)
+    expect type_in("insert amplitude\nquit!") == CommandResult {
+      stdout: lines(["New protocol.", "Inserted step 1: {amplitude.replace("gel", "Öl")}"]),
+    }
+  })
+}
+
+test "a protocol that already has a garbled name still opens and saves" with scenarios {
+  in_lab(() => {
+    write_file("p.json", three_steps.replace(`"gel", "frequency_hz"`, `"\ufffdl", "frequency_hz"`))
+    will_type([":q"])
+    expect type_in("edit 2\ndelete 1\nsave").stderr == ""
+    expect saved_steps() == ["1. {amplitude.replace("gel", "\u{fffd}l")}", "2. {frequency}"]
   })
 }
 
