@@ -20,6 +20,16 @@ pub fn draft_step(
     step.kind() == kind and is_meaningful(step, regions, temperature)
   }
 
+  // No name is let in with U+FFFD, which stands for bytes that weren't UTF-8, unless the lab has
+  // measured a material of just that name.
+  claim if succeeds {
+    match result {
+      some(:amplitude(sweep)) => not sweep.material.contains("\u{fffd}")
+      some(:frequency(sweep)) => regions.has(sweep.material)
+      some(:conditioning(_)) | none => true
+    }
+  }
+
   // The step is the one in the last draft.
   claim if succeeds and result is some(step) {
     last technician.edit_text returned draft and form.parse(kind, draft) == step
