@@ -34,8 +34,8 @@ None.
 - Opening a protocol that records another percentage prints a warning, before any about steps. That's
   neither a failure nor an unsaved change. Trailing zeros make no difference, and a protocol may
   record none. One that records what couldn't be a tolerance is damaged.
-- A frequency sweep of a material with no measurements is rejected. An amplitude sweep may name any
-  material, and a frequency sweep needs no amplitude sweep before it in the protocol.
+- A frequency sweep of a material with no measurements is rejected. An amplitude sweep may name such
+  a material, and a frequency sweep needs no amplitude sweep before it in the protocol.
 - A step's material is matched exactly, including its case. Measurements are refused, with both
   lines, if two names differ only in case, by invisible characters, in Unicode's way of writing a
   letter, a digit or a space, or in several of those ways.
@@ -83,7 +83,9 @@ None.
 - Dropping an existing step's rejected edit keeps the old step.
 - In a step's settings, a line that starts with # is a comment, and isn't saved. Editing a step can't
   change its kind.
-- A step's settings are read as UTF-8, and an invalid byte becomes the character U+FFFD.
+- A step's settings are read as UTF-8, and an invalid byte becomes the character U+FFFD. An amplitude
+  sweep's draft whose material has it is rejected, even if the step had it before. A protocol that has
+  such a step still opens and saves. A frequency sweep's material only has to match a measured one.
 - An editor that fails abandons the step. If it had saved a draft, the message says where that is.
 - Ctrl-C or Ctrl-D at a terminal's question drops the step, and so does the end of piped input. Ctrl-C
   counts from when the rejection is printed, and any further ones count at the prompt. `kill -INT` is

@@ -77,7 +77,8 @@ That strain is too high, so answer y and change it to 5000:
 | `help` | Lists the commands. |
 
 To abandon a step, leave the editor without changing its settings, delete every line, or answer n
-when it's rejected.
+when it's rejected. Your editor must write UTF-8: an amplitude sweep whose material comes back garbled
+is rejected.
 
 `save` and `save!` first read the measurements again, and go by the new regions from then on. So a
 newly measured material can be used after a save. If the file is now missing or refused, nothing is
@@ -154,6 +155,8 @@ Editing:
   region's bounds.
 - The step that's accepted is the one in your last draft, and is never a rejected one. You're never
   asked about a valid draft, and the editor opens again only after a yes.
+- No amplitude sweep's draft is accepted with U+FFFD, the mark of bytes that weren't UTF-8, in its
+  material.
 - A step is abandoned only if you leave its first draft unchanged, empty a draft, or don't say yes to
   the question, or if the editor or the question fails.
 - `insert`, `edit`, `move` and `delete` make just the change that was asked for, and keep the other

@@ -47,6 +47,7 @@ pub type Mistake =
   | repeated(name: Text)
   | missing(name: Text)
   | invalid(name: Text, expected: Text)
+  | garbled(name: Text)
 
 pub Mistake is Shown {
   fn text(self) -> Text {
@@ -56,6 +57,7 @@ pub Mistake is Shown {
       :repeated(name) => "{name} is set twice"
       :missing(name) => "{name} needs a value"
       :invalid(name, expected) => "{name} must be {expected}"
+      :garbled(name) => "{name} has a character that couldn't be read; your editor must write UTF-8"
     }
   }
 }
@@ -77,7 +79,7 @@ pub fn parse(kind: Kind, text: Str) -> Step {
       duration_s: settings.whole_number("duration_s"),
     })
     :amplitude => :amplitude(AmplitudeSweep {
-      material: settings.material("material"),
+      material: settings.new_material("material"),
       frequency_hz: settings.frequency("frequency_hz"),
       start_strain_ppm: settings.whole_number("start_strain_ppm"),
       end_strain_ppm: settings.whole_number("end_strain_ppm"),
@@ -112,6 +114,13 @@ fn Settings.read(kind: Kind, text: Str) -> Settings {
 
 fn Settings.material(self, name: Str) -> Material {
   Material.of(@values[name]) else fail Mistake.invalid(name, "a name with no control characters")
+}
+
+// For a material that needn't have been measured, so that nothing else would notice a garbled name.
+// Bytes that aren't UTF-8 are read as U+FFFD.
+fn Settings.new_material(self, name: Str) -> Material {
+  if @values[name].contains("\u{fffd}") { fail Mistake.garbled(name) }
+  @material(name)
 }
 
 fn Settings.whole_number(self, name: Str) -> Int {

@@ -5,8 +5,20 @@ const sweep = "material = gel\nstrain_ppm = 500\nstart_hz = 100\nend_hz = 0.1\n"
 expect filled(samples.frequency("gel", 500)) == sweep
 expect blank(:conditioning) == "temperature_c = \nduration_s = \n"
 
-test "any step's settings read back as that step" (step: Step) {
-  expect parse(step.kind(), filled(step)) == step
+test "any step's settings read back as that step, unless its new material is garbled" (step: Step) {
+  if step is :amplitude(drafted) and drafted.material.contains("\u{fffd}") {
+    expect parse(:amplitude, filled(step)) fails :garbled("material")
+  } else {
+    expect parse(step.kind(), filled(step)) == step
+  }
+}
+
+test "U+FFFD is a mistake only in an amplitude sweep's material" {
+  name: Material = each("\u{fffd}", "\u{fffd}l", "gel \u{fffd} A", "caf\u{fffd}")
+  expect parse(:amplitude, filled(samples.amplitude(name))) fails :garbled("material")
+  expect parse(:frequency, filled(samples.frequency(name, 5))) == samples.frequency(name, 5)
+  expect parse(:amplitude, "# {name}\n" + filled(samples.amplitude("gel")))
+    == samples.amplitude("gel")
 }
 
 test "a material's name may have spaces, # and =" {
