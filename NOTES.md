@@ -19,8 +19,8 @@ None.
 8. After a piped command fails, no later one is run.
 9. No `insert`, `edit`, `move` or `delete` turns an accepted sweep into a rejected one without
    warning me.
-10. Measurements whose moduli have at most 6 decimal places give the same regions as they did when
-    that was the limit.
+10. Accepted measurements whose moduli have at most 6 decimal places give the same regions as they
+    did when that was the limit.
 11. No row is refused for its modulus's decimal places, if it has 30 or fewer.
 12. In accepted measurements, every row counts in a sweep of two points or more, and none is hidden in
     another's cell.

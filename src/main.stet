@@ -72,7 +72,7 @@ claim before file_changes.Snapshot.replace_if_unchanged(_, path, _, _) {
 // No Ctrl-C can end the program unasked. `Signals.catch` may, since a second one cuts short the
 // cleanup after the first, so it's only used to ignore them.
 claim never uses Signals.catch except [sockets.ignore_signals, user.any_editor]
-claim never uses Signals.exit_with_signal except [technician.read_command]
+claim never uses Signals.exit_with_signal except [next_line]
 
 // Input is read only by these, which leave the lines after theirs for whoever reads next.
 claim never uses Stdin except [technician.read_line, technician.read_typed_line]
@@ -173,6 +173,7 @@ fn run_commands(edit session: Session) -> u8 {
 
 // At a terminal, it takes a second Ctrl-D to discard unsaved changes.
 fn next_line(session: Session) -> Text? {
+  // A Ctrl-C ends the program only if there's nothing to lose.
   claim if session.has_unsaved_changes() { Signals.exit_with_signal never called }
 
   is_unsaved = session.has_unsaved_changes()
