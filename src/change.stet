@@ -1,6 +1,6 @@
 // Changes a protocol, and finds the frequency sweeps that the change leaves outside their regions.
 import ./materials { Regions, depend_on_temperature }
-import ./protocol { Protocol, is_accepted, temperature_before, skip_sweep, without_step }
+import ./protocol { Protocol, is_accepted, temperature_before, skip_sweep, with_step, without_step }
 import ./protocol_file { RejectedStep }
 import ./step { Step }
 
@@ -14,6 +14,9 @@ pub type Change =
 // A step that comes with the change isn't judged here, since it was as a draft.
 pub fn Change.apply(self, edit protocol: Protocol, regions: Regions) -> List<RejectedStep> {
   spec steps = old protocol.steps
+
+  claim succeeds == @fits(steps.size)
+  claim protocol.steps == @outcome(steps)
 
   // No sweep is left out.
   claim if succeeds {
@@ -85,6 +88,25 @@ pub fn Change.apply(self, edit protocol: Protocol, regions: Regions) -> List<Rej
   }
 
   rejected
+}
+
+// Its numbers are in range for a protocol of this many steps.
+pub spec fn Change.fits(self, last: Int) -> Bool {
+  match self {
+    :insert(number, _) => 1 <= number <= last + 1
+    :replace(number, _) | :delete(number) => 1 <= number <= last
+    :move(source, target) => 1 <= source <= last and 1 <= target <= last
+  }
+}
+
+pub spec fn Change.outcome(self, was: [Step]) -> [Step] {
+  if not @fits(was.size) { return was }
+  match self {
+    :insert(number, step) => with_step(was, number, step)
+    :replace(number, step) => was[..number - 1] + [step] + was[number..]
+    :move(source, target) => with_step(without_step(was, source), target, was[source - 1])
+    :delete(number) => without_step(was, number)
+  }
 }
 
 // The step that's now at this index was accepted before the change, and no longer is.

@@ -264,6 +264,8 @@ fn Session.change(edit self, number: Int) {
 
 fn Session.apply(edit self, change: Change, confirmation: Str) {
   spec steps = old @protocol.steps
+  claim succeeds == change.fits(steps.size)
+  claim @protocol.steps == change.outcome(steps)
   claim if succeeds {
     every i in 0..@protocol.steps.size {
       if change.upsets(i, steps, @protocol.steps, @measurements.regions) { was_warned(i + 1) }
