@@ -67,6 +67,7 @@ None.
   temperature, even if the measurements have none.
 - The regions that a save reads stay in force for `regions`, `list` and every draft, even if that save
   is refused. If the measurements are missing or refused, the old regions stay.
+- A save accepts measurements that have lost `temperature_c` since the start, with no warning.
 - A device or a socket counts as a pipe. A pipe that takes the file's place during a session is read
   by the next save, which waits for its writer, and never again.
 - Two points of one amplitude sweep at one strain are refused, with the line.
@@ -87,6 +88,7 @@ None.
   sweep's draft whose material has it is rejected, even if the step had it before. A protocol that has
   such a step still opens and saves. A frequency sweep's material only has to match a measured one.
 - An editor that fails abandons the step. If it had saved a draft, the message says where that is.
+- An editor that's killed can leave the terminal raw. Ctrl-J then serves as Enter.
 - Ctrl-C or Ctrl-D at a terminal's question drops the step, and so does the end of piped input. Ctrl-C
   counts from when the rejection is printed, and any further ones count at the prompt. `kill -INT` is
   the same, even if the program was started with that signal ignored.

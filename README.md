@@ -78,7 +78,8 @@ That strain is too high, so answer y and change it to 5000:
 
 To abandon a step, leave the editor without changing its settings, delete every line, or answer n
 when it's rejected. Your editor must write UTF-8: an amplitude sweep whose material comes back garbled
-is rejected.
+is rejected. An editor that returns at once abandons every step, so a windowed one must be told to
+wait, as in `VISUAL="code --wait"`.
 
 `save` and `save!` first read the measurements again, and go by the new regions from then on. So a
 newly measured material can be used after a save. If the file is now missing or refused, nothing is
@@ -87,9 +88,13 @@ written, and you can save once it's mended. Measurements that come from a pipe a
 Each save records the percentage, as `tolerance_percent`. The one on the command line is always the
 one that judges, and opening a protocol that records another prints a warning.
 
+A new protocol can be read only by its owner (mode 0600), and an existing one keeps its mode.
+
 Commands and answers may also be piped in. They stop at the first command that fails, isn't
 understood or comes in place of an answer, and earlier saves stand. The exit code is 2 if the program
 couldn't start, 1 if piped input was stopped or the input ended with unsaved changes, and otherwise 0.
+If standard output is on a full disk, the exit code is 101, though a save may have been written.
+Commands that are pasted at a terminal count as typed, so they carry on after a failure.
 
 ## Temperatures
 
