@@ -33,8 +33,8 @@ None.
   quotes that don't make a valid row, stops the start or the save.
 - A header that lacks several columns is refused for the first of `material`, `strain_ppm` and
   `storage_modulus_pa` that's missing. Spaces and tabs around a column's name don't matter.
-- A refusal gives the line where its row starts. That goes for a cell that spans lines, even by a lone
-  CR, and for a second point of one sweep at one strain.
+- A cell that spans lines, even by a lone CR, is refused with the line where its row starts. So is a
+  second point of one sweep at one strain.
 - A sweep of one row is refused only if nothing else is wrong, and the earliest such line is given.
 - Look-alike names are refused with both lines, even if they differ in several of README.md's ways at
   once, and a look-alike of `temperature_c` is refused even beside the real one. Case is Unicode's, so
