@@ -1,67 +1,58 @@
 # Oscillation Protocol Editor
 
-A line-oriented editor for rheometer test protocols. It opens each step in your own editor, and
-rejects a frequency sweep whose strain is outside the linear region that the lab has measured for
-its material, at the temperature that it runs at.
+This is a line-oriented editor for a rheology lab's test protocols, which are numbered steps:
+conditioning, amplitude sweeps and frequency sweeps. A frequency sweep means something only if its
+strain is inside the material's linear region, where the storage modulus stays flat. So the program
+works out each region from the amplitude sweeps that the lab has measured, opens each step in your own
+editor, and rejects a frequency sweep whose strain is outside its region.
 
-## Running it
+## A first protocol
 
-Build it with `stet build`, which writes tmp/main. Put the lab's amplitude sweeps in one CSV file
-with these three columns, such as sweeps.csv:
+Build the program, which writes tmp/main, and put the lab's amplitude sweeps in a CSV file:
 
+    stet build
+    cat > sweeps.csv <<END
     material,strain_ppm,storage_modulus_pa
     gel,100,1000
     gel,1000,990
     gel,10000,950
     gel,100000,400
+    END
 
-The header needs all three even if there are no rows yet, so an empty file is refused. Other columns
-are ignored. A cell may be quoted, but in no column may it run on to the next line, since two ditto
-marks (`"`) would then hide the rows between them.
+Then name your editor, the protocol, that file, and the percentage by which the modulus may stray from
+its first point. Type what comes after each `>`:
 
-A modulus may have up to 30 decimal places, with or without an exponent, as in `3.21456E-03` or
-`1234.5678901234567`, and is never rounded. The places are counted on the number written out in full,
-without trailing zeros, so `1e-30` is accepted and `1.5e-30` isn't. Keep it below 9e12, whatever its
-sign. It may be zero or negative, except at a sweep's lowest strain.
-
-Spell each material's name the same way in every row, since a row that goes astray can leave its
-material's region too wide. Two names are refused as look-alikes if they differ only in these ways:
-- in case, as `gel` and `Gel` do
-- by characters that Unicode marks as ignorable, such as a zero-width space or a soft hyphen
-- in Unicode's way of writing the same character (NFKC), such as a no-break space for a space, a
-  full-width digit, the ligature `ﬁ`, or `Ö` as an O and an accent
-
-No other look-alikes are noticed. A Cyrillic е for a Latin e, another kind of hyphen or a blank Braille
-cell makes another material, just as `gle` does. One such row is still refused, since every sweep needs
-two points or more, and so is one row with a mistyped temperature. **Two rows with the same slip can
-pass,** as a sweep of their own, and so can a row that slips into another real sweep. `regions` lists
-every sweep that was read.
-
-Then name the protocol, that file, and the percentage by which the modulus may stray from its first
-point. VISUAL or EDITOR names your editor.
-
-    $ EDITOR=vi tmp/main protocol.json sweeps.csv --tolerance 5
+    $ VISUAL=vi tmp/main protocol.json sweeps.csv --tolerance 5
     New protocol.
     > regions
     gel: 100 to 10000 ppm
     > insert frequency
 
-The editor opens on the step's settings. Fill them in, save and leave:
+The editor opens on the step's settings. Fill them in like this, save and leave:
 
+    #: Step 1 (frequency). To abandon this edit, delete every line.
     material = gel
     strain_ppm = 20000
     start_hz = 100
     end_hz = 0.1
+    #: Linear regions:
+    #: gel: 100 to 10000 ppm
 
-That strain is too high, so answer y and change it to 5000:
+That strain is too high, so the sweep is rejected. Answer y:
 
     rejected: 20000 ppm is outside the linear region of gel, 100 to 10000 ppm
     Edit the step again? If not, it's dropped. [Y/n]
     y
+
+The editor opens again. Change 20000 to 5000, save and leave. The step is now accepted, and `save`
+writes it to protocol.json:
+
     Inserted step 1: frequency sweep of gel at 5000 ppm, from 100 to 0.1 Hz
     > save
     Saved 1 step.
     > quit
+
+## Commands
 
 | Command | What it does |
 |-|-|
@@ -76,25 +67,50 @@ That strain is too high, so answer y and change it to 5000:
 | `quit` | Leaves. `quit!` does so even if there are unsaved changes. |
 | `help` | Lists the commands. |
 
-To abandon a step, leave the editor without changing its settings, delete every line, or answer n
-when it's rejected. Your editor must write UTF-8: an amplitude sweep whose material comes back garbled
-is rejected. An editor that returns at once abandons every step, so a windowed one must be told to
-wait, as in `VISUAL="code --wait"`.
+VISUAL names your editor, or else EDITOR does. An editor that returns at once abandons every step, so
+a windowed one must be told to wait, as in `VISUAL="code --wait"`. It must also write UTF-8, since an
+amplitude sweep whose material comes back garbled is rejected. To abandon a step, leave the editor
+without changing its settings, delete every line, or answer n when it's rejected.
 
 `save` and `save!` first read the measurements again, and go by the new regions from then on. So a
 newly measured material can be used after a save. If the file is now missing or refused, nothing is
 written, and you can save once it's mended. Measurements that come from a pipe are read only once.
 
 Each save records the percentage, as `tolerance_percent`. The one on the command line is always the
-one that judges, and opening a protocol that records another prints a warning.
-
-A new protocol can be read only by its owner (mode 0600), and an existing one keeps its mode.
+one that judges, and opening a protocol that records another prints a warning. A new protocol can be
+read only by its owner (mode 0600), and an existing one keeps its mode.
 
 Commands and answers may also be piped in. They stop at the first command that fails, isn't
-understood or comes in place of an answer, and earlier saves stand. The exit code is 2 if the program
-couldn't start, 1 if piped input was stopped or the input ended with unsaved changes, and otherwise 0.
-If standard output is on a full disk, the exit code is 101, though a save may have been written.
-Commands that are pasted at a terminal count as typed, so they carry on after a failure.
+understood or comes in place of an answer, and earlier saves stand. Commands that are pasted at a
+terminal count as typed, so they carry on after a failure.
+
+The exit code is 2 if the program couldn't start, 1 if piped input was stopped or the input ended with
+unsaved changes, and normally 0. If standard output is on a full disk, it's 101, though a save may have
+been written.
+
+## Measurements
+
+The header needs the example's three columns even if there are no rows yet, so an empty file is
+refused. Other columns are ignored, apart from `temperature_c`. A cell may be quoted, but in no column
+may it run on to the next line, since two ditto marks (`"`) would then hide the rows between them.
+
+A modulus may have up to 30 decimal places, with or without an exponent, as in `3.21456E-03` or
+`1234.5678901234567`, and is never rounded. The places are counted on the number written out in full,
+without trailing zeros, so `1e-30` is accepted and `1.5e-30` isn't. Keep it below 9e12, whatever its
+sign. It may be zero or negative, except at a sweep's lowest strain.
+
+Spell each material's name the same way in every row, since a row that goes astray can leave its
+material's region too wide. Two names are refused as look-alikes if they differ only in these ways:
+- in case, as `gel` and `Gel` do
+- by characters that Unicode marks as ignorable, such as a zero-width space or a soft hyphen
+- in Unicode's way of writing the same character (NFKC), such as a no-break space for a space, a
+  full-width digit, the ligature `ﬁ`, or `Ö` as an O and an accent
+
+No other look-alikes are noticed. A Cyrillic е for a Latin e, another kind of hyphen or a blank Braille
+cell makes another material, just as `gle` does. One such row is refused all the same, since every
+sweep needs two points or more, and so is one row with a mistyped temperature. **Two rows with the same
+slip can pass,** as a sweep of their own, and so can a row that slips into another real sweep. `regions`
+lists every sweep that was read.
 
 ## Temperatures
 
@@ -115,8 +131,7 @@ material's measured temperatures.
 
 Without that column, a material's region holds at every temperature. A column whose name is a
 look-alike of it, in the ways listed for materials, such as `Temperature_C`, is refused. **One by any
-other name, such as `temperature`, is still ignored.** If `regions` shows no temperatures, none were
-read.
+other name, such as `temperature`, is ignored.** If `regions` shows no temperatures, none were read.
 
 A frequency sweep runs at the temperature of the nearest conditioning step before it, and with the
 column it's rejected if there's no such step. So `insert`, `edit`, `move` and `delete` can leave a
@@ -132,14 +147,14 @@ save until they're put right.
 
 ## What's proved
 
-The proofs start once the CSV's rows, a draft's settings and the commands have been parsed, and stop
-at the bytes that are handed to the disk. They don't rule out a crash, or show that the measurements
-are complete: a file that's cut short may still be accepted, and give a region that's too wide.
+`stet prove` proves the statements below for every input. The proofs start once the CSV's rows, a
+draft's settings and the commands have been parsed, and stop at the bytes that are handed to the disk.
+They don't rule out a crash, or show that the measurements are complete: a file that's cut short may
+be accepted, and give a region that's too wide.
 
-Regions:
+### Regions
 - Once a modulus has been split into its sign, its digits and a power of ten, it's kept exactly, and is
-  refused only if it has more than 30 decimal places or is too large. One that could be read when the
-  limit was 6 places has the same value as it had then.
+  refused only if it has more than 30 decimal places or is too large.
 - An amplitude sweep's points are all the rows with exactly its material's name and its temperature,
   and no others. A material with no rows has no region.
 - Measurements are accepted only if every sweep has two points or more, and no cell of a row or of the
@@ -152,7 +167,7 @@ Regions:
 - Every draft and every save is judged by the last successful reading of the measurements that you
   named, with the tolerance on the command line.
 
-Editing:
+### Editing
 - A step is judged at the temperature of the nearest conditioning step before its place, both as a
   draft and at a save.
 - A frequency sweep with no mistyped setting is rejected exactly when its material has no region at
@@ -171,7 +186,7 @@ Editing:
 - A command that fails, or a step that's abandoned, leaves the steps in your session as they were. A
   save that fails on the disk may still have replaced the file.
 
-Opening, saving and leaving:
+### Opening, saving and leaving
 - A protocol opens with just the steps in its file.
 - Only `save` and `save!` write the protocol, and only to the file that you named. The program saves no
   other file, apart from the draft for your editor.
@@ -188,7 +203,7 @@ Opening, saving and leaving:
 - The program never decides to end at a Ctrl-C while there are unsaved changes. That it catches every
   Ctrl-C at a terminal, so that none ends it unasked, is only tested.
 
-Piped input:
+### Piped input
 - After a command fails or isn't understood, no later one is run.
 - With exit code 0, every command that the program read succeeded, and none was thrown away at the
   question. An `insert` or `edit` counts as a success even if its step is abandoned. Your editor shares
@@ -196,23 +211,27 @@ Piped input:
 
 ## What's only tested
 
-- Parsing the CSV, a step's settings and the commands, and that a good CSV or protocol is accepted.
-  That includes finding the column `temperature_c`, refusing its look-alikes, reading its numbers, and
-  splitting a modulus.
-- That a header is refused if it lacks a column, with or without rows.
-- That measurements are refused if two materials' names are look-alikes, or if two of a material's
-  temperatures are less than 1 C apart, and which line is given for a sweep of one point.
-- All that's printed, including the list's numbers, the flags on its steps, a rejection's bounds, which
-  reason it gives for having no region, a draft's notes, the warning about another percentage, and
-  that a change prints no needless warnings.
-- Opening the editor, asking the question, what Ctrl-C and Ctrl-D do, and that lines which come with
-  the answer are run in order.
-- That `quit` is refused after a save that failed but may have replaced the file.
-- That a save is all or nothing through a kill, a power cut or a failing disk, and that someone
-  else's change is noticed. That's checked just before the write, so a change that another kind of
-  program makes in that instant can be missed.
-- Generated sessions against a plain model of the steps, the file and the measurements, a session on
-  100,000 points and 20,000 steps against a separate model (test/large.py), sessions of up to 200,000
-  steps against a model of temperatures and warnings (test/temperatures.py), a million long moduli
-  against a model of their regions (test/moduli.py), sessions at a real terminal (test/terminal.py),
-  and real pipes and replaced files (test/measurements.py).
+`stet test --scripts` runs the tests. Nothing proves these statements:
+- The CSV, a step's settings and the commands are parsed correctly, and a good CSV or protocol is
+  accepted. That includes finding the column `temperature_c`, refusing its look-alikes, reading its
+  numbers, and splitting a modulus.
+- A header is refused if it lacks a column, with or without rows.
+- Measurements are refused if two materials' names are look-alikes, or if two of a material's
+  temperatures are less than 1 C apart. The right line is given for a sweep of one point.
+- What's printed is right. That includes the list's numbers, the flags on its steps, a rejection's
+  bounds, the reason that it gives for having no region, a draft's notes and the warning about another
+  percentage. A change prints no needless warnings.
+- The editor opens, the question is asked, Ctrl-C and Ctrl-D do what NOTES.md says, and lines that come
+  with the answer are run in order.
+- `quit` is refused after a save that failed but may have replaced the file.
+- A save is all or nothing through a kill, a power cut or a failing disk, and someone else's change is
+  noticed. That's checked just before the write, so a change that another kind of program makes in that
+  instant can be missed.
+
+The tests compare generated sessions with a plain model of the steps, the file and the measurements.
+The scripts in test/ try the built program:
+- large.py compares a session on 100,000 points and 20,000 steps with a separate model.
+- temperatures.py compares sessions of up to 200,000 steps with a model of temperatures and warnings.
+- moduli.py compares the regions of a million long moduli with a model's.
+- terminal.py runs sessions at a real terminal.
+- measurements.py uses real pipes and replaced files.
