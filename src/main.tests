@@ -9,6 +9,8 @@ import ./protocol { Protocol }
 import ./samples { conditioning_at }
 import ./step { Step }
 
+// ## The lab
+
 // At 5%, gel's region is 100 to 10000 ppm and wax's is 10 to 50 ppm.
 const sweeps = """
   material,strain_ppm,storage_modulus_pa
@@ -31,10 +33,65 @@ const three_steps = """
   ]}
   """
 
+const usual = "p.json sweeps.csv -t 5"
+
+fn in_lab(scene: fn()) {
+  scenarios.run(
+    main,
+    autostart: false,
+    settings: ["EDITOR=vi", "TMPDIR=."],
+    other_programs: fake_editor,
+    files: [("sweeps.csv", sweeps), ("p.json", three_steps)],
+    scene,
+  )
+}
+
+fn set_free_space(bytes: Int) { main_host().edit_disk(disk => disk.free_bytes = bytes) }
+
+// Lists the saved protocol, in a session of its own.
+fn saved_steps(arguments: Str = usual) -> List<Text> {
+  run_command(arguments, input: "list").stdout.lines()[1..].map(line => Text(line))
+}
+
+// ## Steps
+
 const conditioning = "conditioning at 25 C for 60 s"
 const amplitude = "amplitude sweep of gel at 1 Hz, from 100 to 100000 ppm"
 const frequency = "frequency sweep of gel at 5000 ppm, from 100 to 0.1 Hz"
-const usual = "p.json sweeps.csv -t 5"
+const three_listed: List<Text> = ["1. {conditioning}", "2. {amplitude}", "3. {frequency}"]
+
+// A frequency sweep of gel at this strain, as a step, as its settings and as it's listed.
+fn gel_sweep(strain: Int) -> Step { samples.frequency("gel", strain) }
+
+fn gel_settings(strain: Int) -> Text {
+  "material = gel\nstrain_ppm = {strain}\nstart_hz = 100\nend_hz = 0.1\n"
+}
+
+fn gel_summary(strain: Int) -> Text { frequency.replace("5000", "{strain}") }
+
+// ## Messages
+
+const question = "Edit the step again? If not, it's dropped. [y/n]"
+const too_high = "10001 ppm is outside the linear region of gel, 100 to 10000 ppm"
+const narrowed = "5000 ppm is outside the linear region of gel, 100 to 1000 ppm"
+const unsaved = "error: there are unsaved changes; type save, or quit! to discard them"
+const discarded = "oscillate: the input ended, and unsaved changes were discarded"
+const stopped = "oscillate: stopped there, and any unsaved changes were discarded"
+const disk_full = "error: the save failed: p.json: the disk is full"
+
+const file_changed =
+  "error: not saved: the file has changed since it was read; type save! to replace it"
+
+fn lines(texts: [Text]) -> Text { texts.map(text => text + "\n").join("") }
+
+// ## The editor
+
+// Sets what the technician saves in each run of the editor. With ":q" they leave without saving.
+fn will_type(drafts: [Text]) {
+  main_host().edit_disk(
+    disk => for index, draft in drafts { disk.files["typed/{index + 1}"] = copy draft.bytes }
+  )
+}
 
 // Stands for the technician's editor, which the shell starts. It moves the text that it's given to
 // shown/N, and saves typed/N in its place, where N counts its runs. It fails if that has ":cq".
@@ -55,25 +112,39 @@ fn play_editor() -> u8 {
   if typed.contains(":cq") { 1 } else { 0 }
 }
 
-fn in_lab(scene: fn()) {
-  scenarios.run(
-    main,
-    autostart: false,
-    settings: ["EDITOR=vi", "TMPDIR=."],
-    other_programs: fake_editor,
-    files: [("sweeps.csv", sweeps), ("p.json", three_steps)],
-    scene,
-  )
-}
-
-fn lines(texts: [Text]) -> Text { texts.map(text => text + "\n").join("") }
+// ## Typing commands
 
 fn type_in(commands: Str) -> CommandResult { run_command(usual, input: commands) }
 
-// Lists the saved protocol, in a session of its own.
-fn saved_steps(arguments: Str = usual) -> List<Text> {
-  run_command(arguments, input: "list").stdout.lines()[1..].map(line => Text(line))
+// Only at a terminal does a session go on after a failure. A dumb one asks in plain lines.
+fn start_at_terminal() -> HostProcess {
+  run = start_command("TERM=dumb {usual}", has_terminal: true)
+  expect run.wait_for_exit(1s) is none
+  run
 }
+
+// Types the commands, and lets the program carry them out. Returns what they printed, without the
+// prompts.
+fn enter(run: HostProcess, commands: Str) -> Text {
+  shown = run.terminal_output().size
+  run.type_text("{commands}\n")
+  _ = run.wait_for_exit(1s)
+  run.terminal_output()[shown..].replace("\r\n", "\n").replace("> ", "")
+}
+
+// Types the keys, and waits for the terminal to show the text after what it showed before.
+fn press(run: HostProcess, keys: Str, expected: Str) {
+  shown = run.terminal_output().size
+  run.type_text(keys)
+  expect becomes_true(5s, () => run.terminal_output()[shown..].contains(expected))
+}
+
+fn expect_quit(run: HostProcess) {
+  expect enter(run, "quit") == ""
+  expect run.exit_code() == 0
+}
+
+// ## Tests
 
 test "the regions depend on the stated percentage" with scenarios {
   in_lab(() => {
@@ -139,27 +210,6 @@ test "help lists every command" with scenarios {
   })
 }
 
-// Only at a terminal does a session go on after a failure. A dumb one asks in plain lines.
-fn start_at_terminal() -> HostProcess {
-  run = start_command("TERM=dumb {usual}", has_terminal: true)
-  expect run.wait_for_exit(1s) is none
-  run
-}
-
-// Types the commands, and lets the program carry them out. Returns what they printed, without the
-// prompts.
-fn enter(run: HostProcess, commands: Str) -> Text {
-  shown = run.terminal_output().size
-  run.type_text("{commands}\n")
-  _ = run.wait_for_exit(1s)
-  run.terminal_output()[shown..].replace("\r\n", "\n").replace("> ", "")
-}
-
-fn expect_quit(run: HostProcess) {
-  expect enter(run, "quit") == ""
-  expect run.exit_code() == 0
-}
-
 test "a refused command changes nothing, and a terminal's session goes on" with scenarios {
   in_lab(() => {
     run = start_at_terminal()
@@ -173,16 +223,9 @@ test "a refused command changes nothing, and a terminal's session goes on" with 
   })
 }
 
-const unsaved = "error: there are unsaved changes; type save, or quit! to discard them"
-const discarded = "oscillate: the input ended, and unsaved changes were discarded"
-const stopped = "oscillate: stopped there, and any unsaved changes were discarded"
-
-const file_changed =
-  "error: not saved: the file has changed since it was read; type save! to replace it"
-
 test "unsaved changes are never discarded silently" with scenarios {
   in_lab(() => {
-    will_type([gel_at(500), gel_at(500), gel_at(500)])
+    will_type([gel_settings(500), gel_settings(500), gel_settings(500)])
     change = each("delete 1", "move 1 2", "edit 3", "insert frequency")
     expect enter(start_at_terminal(), "{change}\nquit").ends_with(lines([unsaved]))
     ended = type_in(change)
@@ -207,10 +250,6 @@ test "after a save that's refused, the changes are still unsaved" with scenarios
     expect run.stderr().ends_with(lines([discarded]))
   })
 }
-
-fn set_free_space(bytes: Int) { main_host().edit_disk(disk => disk.free_bytes = bytes) }
-
-const disk_full = "error: the save failed: p.json: the disk is full"
 
 test "after a save that fails, the changes are still unsaved, and can be saved later"
     with scenarios {
@@ -315,8 +354,6 @@ test "a sweep whose region has shrunk is flagged, and has to go before a save" w
   })
 }
 
-const narrowed = "5000 ppm is outside the linear region of gel, 100 to 1000 ppm"
-
 test "a save is judged by a point that was measured while the protocol was open" with scenarios {
   in_lab(() => {
     run = start_at_terminal()
@@ -328,7 +365,7 @@ test "a save is judged by a point that was measured while the protocol was open"
 
 test "a refused save's regions stay in force for regions, list and every draft" with scenarios {
   in_lab(() => {
-    will_type([gel_at(2000), gel_at(1000)])
+    will_type([gel_settings(2000), gel_settings(1000)])
     run = start_at_terminal()
     write_file("sweeps.csv", sweeps + "\ngel,2000,800")
     expect enter(run, "regions") == "gel: 100 to 10000 ppm\nwax: 10 to 50 ppm\n"
@@ -344,7 +381,7 @@ test "a refused save's regions stay in force for regions, list and every draft" 
 
 test "a newly measured material can be used after a save, even one that's refused" with scenarios {
   in_lab(() => {
-    will_type([gel_at(500).replace("gel", "mud")])
+    will_type([gel_settings(500).replace("gel", "mud")])
     run = start_at_terminal()
     write_file("sweeps.csv", sweeps + "\nmud,100,20\nmud,500,19\nmud,900,18.9")
     is_refused = each(false, true)
@@ -511,26 +548,11 @@ test "a reader that goes away ends the tool with 141" with scenarios {
   })
 }
 
-// Sets what the technician saves in each run of the editor. With ":q" they leave without saving.
-fn will_type(drafts: [Text]) {
-  main_host().edit_disk(
-    disk => for index, draft in drafts { disk.files["typed/{index + 1}"] = copy draft.bytes }
-  )
-}
-
-fn gel_at(strain: Int) -> Text {
-  "material = gel\nstrain_ppm = {strain}\nstart_hz = 100\nend_hz = 0.1\n"
-}
-
-const question = "Edit the step again? If not, it's dropped. [y/n]"
-const too_high = "10001 ppm is outside the linear region of gel, 100 to 10000 ppm"
-const three_listed: List<Text> = ["1. {conditioning}", "2. {amplitude}", "3. {frequency}"]
-
 test "a protocol is written from nothing, a step at a time" with scenarios {
   in_lab(() => {
     remove_file("p.json")
     will_type([
-      gel_at(5000),
+      gel_settings(5000),
       "temperature_c = 25\nduration_s = 60",
       "material = gel\nfrequency_hz = 1\nstart_strain_ppm = 100\nend_strain_ppm = 100000",
     ])
@@ -553,17 +575,17 @@ test "a rejected sweep is opened again as it was typed, under the region's bound
   in_lab(() => {
     heading = "#: Step 3 (frequency). To abandon this edit, delete every line.\n"
     footer = "#: Linear regions:\n#: gel: 100 to 10000 ppm\n#: wax: 10 to 50 ppm\n"
-    will_type([heading + "# mine\n" + gel_at(10_001) + footer, ":q", gel_at(10_000)])
+    will_type([heading + "# mine\n" + gel_settings(10_001) + footer, ":q", gel_settings(10_000)])
     changed = frequency.replace("5000", "10000")
     expect type_in("edit 3\n\ny\nYes\nsave") == CommandResult {
       stdout: lines(["Opened 3 steps.", "Changed step 3: {changed}", "Saved 3 steps."]),
       stderr: lines(["rejected: {too_high}", question, question, "rejected: {too_high}", question]),
     }
 
-    expect read_file("shown/1") == heading + gel_at(5000) + footer
+    expect read_file("shown/1") == heading + gel_settings(5000) + footer
     for run in [2, 3] {
       expect read_file("shown/{run}")
-        == heading + "#: Rejected: {too_high}\n# mine\n" + gel_at(10_001) + footer
+        == heading + "#: Rejected: {too_high}\n# mine\n" + gel_settings(10_001) + footer
     }
 
     expect saved_steps() == ["1. {conditioning}", "2. {amplitude}", "3. {changed}"]
@@ -572,7 +594,7 @@ test "a rejected sweep is opened again as it was typed, under the region's bound
 
 test "a mistyped setting or an unmeasured material is rejected in the same way" with scenarios {
   in_lab(() => {
-    will_type([gel_at(0), gel_at(500).replace("gel", "mud")])
+    will_type([gel_settings(0), gel_settings(500).replace("gel", "mud")])
     expect type_in("insert frequency\ny\nn").stderr == lines([
       "rejected: strain_ppm must be a whole number from 1 to 9223372036854775807",
       question,
@@ -614,7 +636,7 @@ test "a byte-order mark inside the measurements doesn't hide the point that stra
   in_lab(() => {
     // As when a second export is appended to the file.
     write_file("sweeps.csv", sweeps + "\n\u{feff}gel,2000,900\n\u{feff}gel,3000,900")
-    will_type([gel_at(10_000)])
+    will_type([gel_settings(10_000)])
     expect type_in("insert frequency\nsave").exit_code == 2
     expect read_file("p.json") == three_steps
   })
@@ -637,9 +659,9 @@ test "a capital letter in the measurements doesn't hide the point that strays" w
 test "a rejection names the setting that's at fault" with scenarios {
   in_lab(() => {
     (draft, reason): (Text, Text) = each(
-      (gel_at(500) + "slowly", "expected name = value, but found: slowly"),
-      (gel_at(500) + "duration_s = 9", "this kind of step has no setting called duration_s"),
-      (gel_at(500) + "end_hz = 1", "end_hz is set twice"),
+      (gel_settings(500) + "slowly", "expected name = value, but found: slowly"),
+      (gel_settings(500) + "duration_s = 9", "this kind of step has no setting called duration_s"),
+      (gel_settings(500) + "end_hz = 1", "end_hz is set twice"),
       ("material = gel", "strain_ppm needs a value"),
     )
     will_type([draft])
@@ -658,7 +680,7 @@ test "each kind of step opens on its own settings, and a valid change needs no q
         "gel",
         "mud",
       ),
-      (3, gel_at(5000), "5000", "100"),
+      (3, gel_settings(5000), "5000", "100"),
     )
     will_type([settings.replace(was, now)])
     expect type_in("edit {number}\nsave").stderr == ""
@@ -682,12 +704,12 @@ test "however a step is abandoned, the protocol is as it was" (way: Abandonment,
     with scenarios {
   in_lab(() => {
     (drafts, answers, exit_code): (List<Text>, Text, Int) = match way {
-      :dropped => ([gel_at(99)], "n\n", 0)
+      :dropped => ([gel_settings(99)], "n\n", 0)
       :left_unsaved => ([":q"], "", 0)
       :emptied => (["# nothing\n"], "", 0)
-      :emptied_after_rejection => ([gel_at(99), ""], "y\n", 0)
+      :emptied_after_rejection => ([gel_settings(99), ""], "y\n", 0)
       :editor_failed => ([":cq"], "", 1)
-      :editor_failed_after_saving => ([gel_at(500) + "# :cq"], "", 1)
+      :editor_failed_after_saving => ([gel_settings(500) + "# :cq"], "", 1)
     }
 
     will_type(drafts)
@@ -712,7 +734,7 @@ test "however a step is abandoned, the protocol is as it was" (way: Abandonment,
 
 test "a step is dropped if the input ends at the question" with scenarios {
   in_lab(() => {
-    will_type([gel_at(10_001)])
+    will_type([gel_settings(10_001)])
     expect type_in("edit 3") == CommandResult {
       stdout: "Opened 3 steps.\nThe protocol is unchanged.\n",
       stderr: lines(["rejected: {too_high}", question]),
@@ -722,7 +744,7 @@ test "a step is dropped if the input ends at the question" with scenarios {
 
 test "piped commands aren't swallowed by a question that they didn't expect" with scenarios {
   in_lab(() => {
-    will_type([gel_at(10_001)])
+    will_type([gel_settings(10_001)])
     expect type_in("edit 3\ndelete 1\n{each("", "n\n")}delete 2\nsave\nquit") == CommandResult {
       exit_code: 1,
       stdout: "Opened 3 steps.\n",
@@ -820,10 +842,6 @@ fn in_heated_lab(steps: [Step], scene: fn()) {
   })
 }
 
-fn gel(strain: Int) -> Step { samples.frequency("gel", strain) }
-
-fn listed_gel(strain: Int) -> Text { frequency.replace("5000", "{strain}") }
-
 const unset = "no conditioning step before it sets the temperature"
 
 fn too_hot(strain: Int, temperature: Int) -> Text {
@@ -905,7 +923,7 @@ test "without the column, regions at T prints what regions does" with scenarios 
 
 test "a draft's notes give the regions at its place's temperature, or say that none is set"
     with scenarios {
-  in_heated_lab([gel(500), conditioning_at(40), conditioning_at(25)], () => {
+  in_heated_lab([gel_sweep(500), conditioning_at(40), conditioning_at(25)], () => {
     will_type([":q"])
     (command, regions): (Text, Text) = each(
       ("edit 1", "No temperature is set, since no conditioning step comes before this one."),
@@ -936,19 +954,19 @@ test "opening, list and save judge each sweep at its own temperature" with scena
   wax = samples.frequency("wax", 500)
   verdicts: List<(Step, Text?)> = [
     (samples.frequency("oil", 300), "no amplitude sweep has been measured for oil"),
-    (gel(5000), unset),
+    (gel_sweep(5000), unset),
     (conditioning_at(25), none),
     (samples.amplitude("gel"), none),
-    (gel(10_000), none),
+    (gel_sweep(10_000), none),
     (wax, none),
     (conditioning_at(40), none),
-    (gel(200), none),
-    (gel(5000), too_hot(5000, 40)),
+    (gel_sweep(200), none),
+    (gel_sweep(5000), too_hot(5000, 40)),
     (wax, "wax has no linear region at 40 C: it was measured only at 25 C"),
     (conditioning_at(10), none),
-    (gel(90), "gel has no linear region at 10 C: those at -5 and 25 C don't overlap"),
+    (gel_sweep(90), "gel has no linear region at 10 C: those at -5 and 25 C don't overlap"),
     (conditioning_at(100.5), none),
-    (gel(1000), "gel has no linear region at 100.5 C: it was measured from -5 to 100 C"),
+    (gel_sweep(1000), "gel has no linear region at 100.5 C: it was measured from -5 to 100 C"),
   ]
 
   var stdout = "Opened 14 steps.\n", stderr = ""
@@ -972,8 +990,8 @@ test "opening, list and save judge each sweep at its own temperature" with scena
 }
 
 test "a draft is judged at the place that it will take" with scenarios {
-  in_heated_lab([conditioning_at(25), gel(500), conditioning_at(80), gel(500)], () => {
-    will_type([gel_at(5000)])
+  in_heated_lab([conditioning_at(25), gel_sweep(500), conditioning_at(80), gel_sweep(500)], () => {
+    will_type([gel_settings(5000)])
     (command, verdict): (Text, Text?) = each(
       ("insert 1 frequency", unset),
       ("insert 2 frequency", none),
@@ -991,7 +1009,7 @@ test "a draft is judged at the place that it will take" with scenarios {
 }
 
 test "a save goes by temperatures that were added while the protocol was open" with scenarios {
-  in_heated_lab([conditioning_at(40), gel(5000)], () => {
+  in_heated_lab([conditioning_at(40), gel_sweep(5000)], () => {
     write_file("sweeps.csv", sweeps)
     run = start_at_terminal()
     write_file("sweeps.csv", by_temperature)
@@ -1003,7 +1021,7 @@ test "a save goes by temperatures that were added while the protocol was open" w
 }
 
 fn hot_then_cool() -> List<Step> {
-  [conditioning_at(80), gel(500), conditioning_at(25), gel(5000)]
+  [conditioning_at(80), gel_sweep(500), conditioning_at(25), gel_sweep(5000)]
 }
 
 test "a deletion that leaves a sweep too hot is carried out with a warning, and blocks the save"
@@ -1017,7 +1035,7 @@ test "a deletion that leaves a sweep too hot is carried out with a warning, and 
         "Opened 4 steps.",
         "Deleted step 3: {conditioning}",
         "1. conditioning at 80 C for 60 s",
-        "2. {listed_gel(500)}",
+        "2. {gel_summary(500)}",
         "3. {frequency} [rejected: {reason}]",
       ]),
       stderr: lines(["warning: step 3: {reason}", "error: not saved: step 3: {reason}", stopped]),
@@ -1036,14 +1054,14 @@ test "a script carries on after a warning, and can save once the sweeps are put 
         "Step 4 is now step 2.",
         "1. conditioning at 80 C for 60 s",
         "2. {frequency} [rejected: {too_hot(5000, 80)}]",
-        "3. {listed_gel(500)}",
+        "3. {gel_summary(500)}",
         "4. {conditioning}",
         "Step 4 is now step 1.",
         "Step 3 is now step 2.",
         "1. {conditioning}",
         "2. {frequency}",
         "3. conditioning at 80 C for 60 s",
-        "4. {listed_gel(500)}",
+        "4. {gel_summary(500)}",
         "Saved 4 steps.",
       ]),
       stderr: "warning: step 2: {too_hot(5000, 80)}\n",
@@ -1057,7 +1075,7 @@ test "a script carries on after a warning, and can save once the sweeps are put 
         "Deleted step 1: {conditioning}",
         "1. {frequency}",
         "2. conditioning at 80 C for 60 s",
-        "3. {listed_gel(500)}",
+        "3. {gel_summary(500)}",
         "Saved 3 steps.",
       ]),
     }
@@ -1066,7 +1084,7 @@ test "a script carries on after a warning, and can save once the sweeps are put 
 
 test "a conditioning step that's inserted or edited needs no question, and its warnings follow it"
     with scenarios {
-  in_heated_lab([conditioning_at(25), gel(5000), gel(500), gel(100)], () => {
+  in_heated_lab([conditioning_at(25), gel_sweep(5000), gel_sweep(500), gel_sweep(100)], () => {
     will_type(["temperature_c = 40\nduration_s = 60"])
     (command, done, first) =
       each(("edit 1", "Changed step 1", 2), ("insert 2 conditioning", "Inserted step 2", 3))
@@ -1078,19 +1096,12 @@ test "a conditioning step that's inserted or edited needs no question, and its w
   })
 }
 
-// Types the keys, and waits for the terminal to show the text after what it showed before.
-fn press(run: HostProcess, keys: Str, expected: Str) {
-  shown = run.terminal_output().size
-  run.type_text(keys)
-  expect becomes_true(5s, () => run.terminal_output()[shown..].contains(expected))
-}
-
 type Dropping = no | ctrl_c | ctrl_d
 
 test "at a terminal, Enter edits a rejected step again, and n, Ctrl-C or Ctrl-D drops it"
     with scenarios {
   in_lab(() => {
-    will_type([gel_at(10_001), gel_at(99)])
+    will_type([gel_settings(10_001), gel_settings(99)])
     run = start_command(usual, has_terminal: true)
     press(run, "edit 3\r", "[Y/n]")
     expect run.terminal_output().contains(too_high)
@@ -1116,7 +1127,7 @@ test "at a terminal, Enter edits a rejected step again, and n, Ctrl-C or Ctrl-D 
 
 test "a dumb terminal is asked in plain lines" with scenarios {
   in_lab(() => {
-    will_type([gel_at(10_001)])
+    will_type([gel_settings(10_001)])
     run = start_command("TERM=dumb {usual}", has_terminal: true)
     press(run, "edit 3\r", question)
     press(run, "perhaps\r", question)
@@ -1131,7 +1142,7 @@ test "a dumb terminal is asked in plain lines" with scenarios {
 test "Ctrl-C at a dumb terminal's question drops the step, and keeps unsaved changes"
     with scenarios {
   in_lab(() => {
-    will_type([gel_at(10_001), gel_at(10_001)])
+    will_type([gel_settings(10_001), gel_settings(10_001)])
     run = start_command("TERM=dumb {usual}", has_terminal: true)
     press(run, "delete 1\r", "Deleted")
     for _ in 0..2 {
@@ -1150,7 +1161,7 @@ test "Ctrl-C at a dumb terminal's question drops the step, and keeps unsaved cha
 test "so does an interrupt that's sent to the program at any other terminal's question"
     with scenarios {
   in_lab(() => {
-    will_type([gel_at(10_001)])
+    will_type([gel_settings(10_001)])
     run = start_command("TERM=xterm {usual}", has_terminal: true)
     press(run, "delete 1\r", "Deleted")
     press(run, "edit 2\r", "[Y/n]")
@@ -1162,7 +1173,7 @@ test "so does an interrupt that's sent to the program at any other terminal's qu
 
 test "lines that come with the answer are run in order" with scenarios {
   in_lab(() => {
-    will_type([gel_at(10_001)])
+    will_type([gel_settings(10_001)])
     run = start_command("TERM={each("dumb", "xterm")} {usual}", has_terminal: true)
     press(run, "delete 1\r", "Deleted")
     press(run, "edit 2\r", "/n]")
@@ -1201,7 +1212,7 @@ test "Ctrl-C cancels the part of a line that Ctrl-D has already sent" with scena
 
 test "a request to stop ends the program at the question too" with scenarios {
   in_lab(() => {
-    will_type([gel_at(10_001)])
+    will_type([gel_settings(10_001)])
     run = start_command(usual, has_terminal: true)
     press(run, "edit 3\r", "[Y/n]")
     run.signal(:term)
@@ -1255,7 +1266,7 @@ fn Model.has_step(self, number: Int) -> Bool { 1 <= number <= @steps.size }
 // Has the editor save this strain. Returns whether the program should accept it.
 fn Model.draft(edit self, strain: Strain) -> Bool {
   @drafts += 1
-  write_file("typed/{@drafts}", gel_at(strain.ppm))
+  write_file("typed/{@drafts}", gel_settings(strain.ppm))
   100 <= strain.ppm <= @high
 }
 
@@ -1328,7 +1339,7 @@ fn listing(strains: [Int], high: Int) -> List<Text> {
   List.filled_by(strains.size, index => {
     strain = strains[index]
     flag = " [rejected: {strain} ppm is outside the linear region of gel, 100 to {high} ppm]"
-    "{index + 1}. {frequency.replace("5000", "{strain}")}{if strain > high { flag } else { "" }}"
+    "{index + 1}. {gel_summary(strain)}{if strain > high { flag } else { "" }}"
   })
 }
 
@@ -1411,7 +1422,7 @@ test "long moduli don't let a bad row through" with scenarios {
 }
 
 test "long moduli may have temperatures" with scenarios {
-  steps = [conditioning_at(40), samples.frequency("gel", 500), samples.frequency("gel", 5000)]
+  steps = [conditioning_at(40), gel_sweep(500), gel_sweep(5000)]
   in_heated_lab(steps, () => {
     write_file("sweeps.csv", lines([
       "material,temperature_c,strain_ppm,storage_modulus_pa",
