@@ -1,13 +1,12 @@
 // These tests run the real main on a simulated machine.
 import io
-import json
 import server/scenarios {
   CommandResult, HostProcess, becomes_true, check_all_or_nothing, main_host, read_file, remove_file,
   run_command, start_command, write_file,
 }
-import ./protocol { Protocol }
 import ./samples { conditioning_at }
-import ./step { Step }
+import ./step { AmplitudeSweep, Conditioning, Step, hertz }
+import ./temperature { degrees }
 
 // ## The lab
 
@@ -23,15 +22,16 @@ const sweeps = """
   wax,200,30000
   """
 
-const three_steps = """
-  \{"steps": [
-    \{"number": 1, "step": \{"kind": "conditioning", "temperature_c": 25, "duration_s": 60}},
-    \{"number": 2, "step": \{"kind": "amplitude", "material": "gel", "frequency_hz": 1,
-      "start_strain_ppm": 100, "end_strain_ppm": 100000}},
-    \{"number": 3, "step": \{"kind": "frequency", "material": "gel", "strain_ppm": 5000,
-      "start_hz": 100, "end_hz": 0.1}}
-  ]}
-  """
+const three_steps: Text = protocol_json([
+  conditioning_at(25),
+  :amplitude(AmplitudeSweep {
+    material: "gel",
+    frequency_hz: 1,
+    start_strain_ppm: 100,
+    end_strain_ppm: 100_000,
+  }),
+  gel_sweep(5000),
+])
 
 const usual = "p.json sweeps.csv -t 5"
 
@@ -68,6 +68,33 @@ fn gel_settings(strain: Int) -> Text {
 }
 
 fn gel_summary(strain: Int) -> Text { frequency.replace("5000", "{strain}") }
+
+// A protocol's file, with no tolerance recorded. It's spelled out here, and not left to the
+// program's own encoder, so that the tests notice if the format changes.
+fn protocol_json(steps: [Step]) -> Text {
+  entries = List.filled_by(steps.size, index => """
+    \{"number": {index + 1}, "step": \{{step_members(steps[index])}}}
+    """)
+  "\{\"steps\": [{entries.join(",\n")}]}"
+}
+
+fn step_members(step: Step) -> Text {
+  match step {
+    :conditioning(hold) => """
+      "kind": "conditioning", "temperature_c": {degrees(hold.temperature_c)},
+      "duration_s": {hold.duration_s}
+      """
+    :amplitude(sweep) => """
+      "kind": "amplitude", "material": "{sweep.material}",
+      "frequency_hz": {hertz(sweep.frequency_hz)}, "start_strain_ppm": {sweep.start_strain_ppm},
+      "end_strain_ppm": {sweep.end_strain_ppm}
+      """
+    :frequency(sweep) => """
+      "kind": "frequency", "material": "{sweep.material}", "strain_ppm": {sweep.strain_ppm},
+      "start_hz": {hertz(sweep.start_hz)}, "end_hz": {hertz(sweep.end_hz)}
+      """
+  }
+}
 
 // ## Messages
 
@@ -461,17 +488,8 @@ test "a protocol that records what can't be a tolerance isn't opened" with scena
 test "each save records the command line's percentage, which is the one that judges"
     with scenarios {
   in_lab(() => {
-    write_file(
-      "p.json",
-      """
-        \{"steps": [
-          \{"number": 1, "step": \{"kind": "conditioning", "temperature_c": 25, "duration_s": 60}},
-          \{"number": 2, "step": \{"kind": "frequency", "material": "gel", "strain_ppm": 5000,
-            "start_hz": 100, "end_hz": 0.1}},
-          \{"number": 3, "step": \{"kind": "conditioning", "temperature_c": 40, "duration_s": 30}}
-        ]}
-        """,
-    )
+    warm: Step = :conditioning(Conditioning { temperature_c: 40, duration_s: 30 })
+    write_file("p.json", protocol_json([conditioning_at(25), gel_sweep(5000), warm]))
     expect type_in("delete 3\nsave\nlsit\ndelete 1\nsave\n") == CommandResult {
       exit_code: 1,
       stdout: lines([
@@ -625,7 +643,10 @@ test "a material that's written in Latin-1 is rejected, and in UTF-8 it's accept
 
 test "a protocol that already has a garbled name still opens and saves" with scenarios {
   in_lab(() => {
-    write_file("p.json", three_steps.replace(`"gel", "frequency_hz"`, `"\ufffdl", "frequency_hz"`))
+    write_file(
+      "p.json",
+      three_steps.replace(`"amplitude", "material": "gel"`, `"amplitude", "material": "\ufffdl"`),
+    )
     will_type([":q"])
     expect type_in("edit 2\ndelete 1\nsave").stderr == ""
     expect saved_steps() == ["1. {amplitude.replace("gel", "\u{fffd}l")}", "2. {frequency}"]
@@ -837,7 +858,7 @@ const by_temperature = """
 fn in_heated_lab(steps: [Step], scene: fn()) {
   in_lab(() => {
     write_file("sweeps.csv", by_temperature)
-    write_file("p.json", "\{\"steps\": {json.encode(Protocol { steps }.numbered())}}")
+    write_file("p.json", protocol_json(steps))
     scene()
   })
 }
@@ -1263,6 +1284,10 @@ type Model {
 
 fn Model.has_step(self, number: Int) -> Bool { 1 <= number <= @steps.size }
 
+fn Model.write_protocol(self) {
+  write_file("p.json", protocol_json(@file.map(strain => gel_sweep(strain))))
+}
+
 // Has the editor save this strain. Returns whether the program should accept it.
 fn Model.draft(edit self, strain: Strain) -> Bool {
   @drafts += 1
@@ -1315,7 +1340,7 @@ fn Model.apply(edit self, action: Action) -> Text {
     }
     :rival_saves => {
       (@file, @is_file_changed) = ([777], true)
-      write_file("p.json", sweeps_as_json(@file))
+      @write_protocol()
       ""
     }
     :lab_writes(measured) => {
@@ -1324,14 +1349,6 @@ fn Model.apply(edit self, action: Action) -> Text {
       ""
     }
   }
-}
-
-fn sweeps_as_json(strains: [Int]) -> Text {
-  entries = List.filled_by(strains.size, index => """
-    \{"number": {index + 1}, "step": \{"kind": "frequency", "material": "gel",
-      "strain_ppm": {strains[index]}, "start_hz": 100, "end_hz": 0.1}}
-    """)
-  "\{\"steps\": [{entries.join(",")}]}"
 }
 
 fn listing(strains: [Int], high: Int) -> List<Text> {
@@ -1347,7 +1364,7 @@ test "a session agrees with a plain model of its steps and its file" (actions: A
     with scenarios {
   in_lab(() => {
     var model = Model {}
-    write_file("p.json", sweeps_as_json(model.file))
+    model.write_protocol()
     write_file("first.csv", sweeps)
     run = start_at_terminal()
     for action in actions {
