@@ -143,27 +143,23 @@ fn play_editor() -> u8 {
 
 fn type_in(commands: Str) -> CommandResult { run_command(usual, input: commands) }
 
-// Only at a terminal does a session go on after a failure. A dumb one asks in plain lines.
-fn start_at_terminal() -> HostProcess {
-  run = start_command("TERM=dumb {usual}", has_terminal: true)
+// Only at a terminal does a session go on after a failure. `term` is the value of TERM, if it's
+// set. At a dumb terminal, Enter alone is no answer, so the question is worded as it is for piped
+// input.
+fn start_at_terminal(term: Str? = "dumb") -> HostProcess {
+  setting = if term is some(name) { "TERM={name} " } else { "" }
+  run = start_command(setting + usual, has_terminal: true)
   expect run.wait_for_exit(1s) is none
   run
 }
 
-// Types the commands, and lets the program carry them out. Returns what they printed, without the
-// prompts.
-fn enter(run: HostProcess, commands: Str) -> Text {
+// Types the lines, pressing Enter after each, and lets the program carry them out. Returns what it
+// printed, without the prompts.
+fn enter(run: HostProcess, typed: Str) -> Text {
   shown = run.terminal_output().size
-  run.type_text("{commands}\n")
+  run.type_text("{typed}\n".replace("\n", "\r"))
   _ = run.wait_for_exit(1s)
   run.terminal_output()[shown..].replace("\r\n", "\n").replace("> ", "")
-}
-
-// Types the keys, and waits for the terminal to show the text after what it showed before.
-fn press(run: HostProcess, keys: Str, expected: Str) {
-  shown = run.terminal_output().size
-  run.type_text(keys)
-  expect becomes_true(5s, () => run.terminal_output()[shown..].contains(expected))
 }
 
 fn expect_quit(run: HostProcess) {
@@ -1119,86 +1115,75 @@ test "a conditioning step that's inserted or edited needs no question, and its w
 
 type Dropping = no | ctrl_c | ctrl_d
 
+const question_with_default = "Edit the step again? If not, it's dropped. [Y/n]"
+
 test "at a terminal, Enter edits a rejected step again, and n, Ctrl-C or Ctrl-D drops it"
     with scenarios {
   in_lab(() => {
     will_type([gel_settings(10_001), gel_settings(99)])
-    run = start_command(usual, has_terminal: true)
-    press(run, "edit 3\r", "[Y/n]")
-    expect run.terminal_output().contains(too_high)
-    press(run, "\r", "99 ppm is outside")
+    run = start_at_terminal(term: none)
+    expect enter(run, "edit 3") == lines(["rejected: {too_high}", question_with_default])
+    expect enter(run, "").starts_with("rejected: 99 ppm is outside")
 
     // The simulated terminal doesn't act on those keys, so this does what a real one would.
     way = each(Dropping.all)
     match way {
-      :no => run.type_text("n\r")
+      :no => _ = enter(run, "n")
       :ctrl_c => run.signal(:int)
       :ctrl_d => run.close_input()
     }
 
     expect becomes_true(5s, () => run.terminal_output().contains("The protocol is unchanged."))
     if way is not :ctrl_d {
-      press(run, "oops\r", "that isn't a command")
-      run.type_text("quit\r")
+      expect enter(run, "oops").contains("that isn't a command")
+      expect_quit(run)
     }
 
     expect run.wait_for_exit(5s) == 0
   })
 }
 
-test "a dumb terminal is asked in plain lines" with scenarios {
+test "a dumb terminal asks again after Enter alone, as after anything else that's no answer"
+    with scenarios {
   in_lab(() => {
     will_type([gel_settings(10_001)])
-    run = start_command("TERM=dumb {usual}", has_terminal: true)
-    press(run, "edit 3\r", question)
-    press(run, "perhaps\r", question)
-    press(run, "\r", question)
+    run = start_at_terminal("dumb")
+    expect enter(run, "edit 3") == lines(["rejected: {too_high}", question])
+    expect enter(run, "perhaps") == lines([question])
+    expect enter(run, "") == lines([question])
     expect read_file("shown/2") is none
-    press(run, "n\r", "The protocol is unchanged.")
-    run.type_text("quit\r")
-    expect run.wait_for_exit(5s) == 0
+    expect enter(run, "n") == "The protocol is unchanged.\n"
+    expect_quit(run)
   })
 }
 
-test "Ctrl-C at a dumb terminal's question drops the step, and keeps unsaved changes"
-    with scenarios {
+test "Ctrl-C at the question drops the step, and keeps unsaved changes" with scenarios {
   in_lab(() => {
     will_type([gel_settings(10_001), gel_settings(10_001)])
-    run = start_command("TERM=dumb {usual}", has_terminal: true)
-    press(run, "delete 1\r", "Deleted")
+    (term, asked): (Text, Text) = each(("dumb", question), ("xterm", question_with_default))
+    run = start_at_terminal(term)
+    expect enter(run, "delete 1").starts_with("Deleted")
     for _ in 0..2 {
-      press(run, "edit 2\r", question)
+      expect enter(run, "edit 2").ends_with(lines([asked]))
       run.signal(:int)
       expect run.wait_for_exit(1m) is none
     }
 
-    press(run, "save\r", "Saved 2 steps.")
-    run.type_text("quit\r")
-    expect run.wait_for_exit(5s) == 0
-    expect saved_steps() == ["1. {amplitude}", "2. {frequency}"]
-  })
-}
-
-test "so does an interrupt that's sent to the program at any other terminal's question"
-    with scenarios {
-  in_lab(() => {
-    will_type([gel_settings(10_001)])
-    run = start_command("TERM=xterm {usual}", has_terminal: true)
-    press(run, "delete 1\r", "Deleted")
-    press(run, "edit 2\r", "[Y/n]")
-    run.signal(:int)
-    expect run.wait_for_exit(1m) is none
-    expect enter(run, "list") == lines(["1. {amplitude}", "2. {frequency}"])
+    kept: List<Text> = ["1. {amplitude}", "2. {frequency}"]
+    expect enter(run, "list") == lines(kept)
+    expect enter(run, "save") == "Saved 2 steps.\n"
+    expect_quit(run)
+    expect saved_steps() == kept
   })
 }
 
 test "lines that come with the answer are run in order" with scenarios {
   in_lab(() => {
     will_type([gel_settings(10_001)])
-    run = start_command("TERM={each("dumb", "xterm")} {usual}", has_terminal: true)
-    press(run, "delete 1\r", "Deleted")
-    press(run, "edit 2\r", "/n]")
-    expect enter(run, "n\rdelete 1\rsave\rquit").ends_with(lines([
+    run = start_at_terminal(each("dumb", "xterm"))
+    expect enter(run, "delete 1").starts_with("Deleted")
+    expect enter(run, "edit 2").ends_with("/n]\n")
+    expect enter(run, "n\ndelete 1\nsave\nquit").ends_with(lines([
       "The protocol is unchanged.",
       "Deleted step 1: {amplitude}",
       "Saved 1 step.",
@@ -1209,10 +1194,10 @@ test "lines that come with the answer are run in order" with scenarios {
 
 test "Ctrl-C at the prompt doesn't lose unsaved changes" with scenarios {
   in_lab(() => {
-    run = start_command(usual, has_terminal: true)
-    press(run, "delete 3\r", "Deleted")
+    run = start_at_terminal(term: none)
+    expect enter(run, "delete 3").starts_with("Deleted")
     run.signal(:int)
-    press(run, "save\r", "Saved 2 steps.")
+    expect enter(run, "save") == "Saved 2 steps.\n"
     run.signal(:int)
     expect run.wait_for_exit(5s) == 130
   })
@@ -1220,22 +1205,22 @@ test "Ctrl-C at the prompt doesn't lose unsaved changes" with scenarios {
 
 test "Ctrl-C cancels the part of a line that Ctrl-D has already sent" with scenarios {
   in_lab(() => {
-    run = start_command(usual, has_terminal: true)
-    press(run, "move 1 3\r", "is now step 3")
+    run = start_at_terminal(term: none)
+    expect enter(run, "move 1 3") == "Step 1 is now step 3.\n"
     run.type_text("delete 1")
     expect run.wait_for_exit(1s) is none
     run.signal(:int)
     expect run.wait_for_exit(1s) is none
-    press(run, "\rsave\r", "Saved")
+    expect enter(run, "\nsave") == "Saved 3 steps.\n"
     expect saved_steps() == ["1. {amplitude}", "2. {frequency}", "3. {conditioning}"]
   })
 }
 
-test "a request to stop ends the program at the question too" with scenarios {
+test "SIGTERM ends the program, even at the question" with scenarios {
   in_lab(() => {
     will_type([gel_settings(10_001)])
-    run = start_command(usual, has_terminal: true)
-    press(run, "edit 3\r", "[Y/n]")
+    run = start_at_terminal(term: none)
+    expect enter(run, "edit 3").ends_with(lines([question_with_default]))
     run.signal(:term)
     expect run.wait_for_exit(1s) == 143
   })
