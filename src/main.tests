@@ -22,7 +22,7 @@ const sweeps = """
   wax,200,30000
   """
 
-const three_steps: Text = protocol_json([
+pub const three_steps: Text = protocol_json([
   conditioning_at(25),
   :amplitude(AmplitudeSweep {
     material: "gel",
@@ -33,9 +33,9 @@ const three_steps: Text = protocol_json([
   gel_sweep(5000),
 ])
 
-const usual = "p.json sweeps.csv -t 5"
+pub const usual = "p.json sweeps.csv -t 5"
 
-fn in_lab(scene: fn()) {
+pub fn in_lab(scene: fn()) {
   scenarios.run(
     main,
     autostart: false,
@@ -46,24 +46,24 @@ fn in_lab(scene: fn()) {
   )
 }
 
-fn set_free_space(bytes: Int) { main_host().edit_disk(disk => disk.free_bytes = bytes) }
+pub fn set_free_space(bytes: Int) { main_host().edit_disk(disk => disk.free_bytes = bytes) }
 
 // Lists the saved protocol, in a session of its own.
-fn saved_steps(arguments: Str = usual) -> List<Text> {
+pub fn saved_steps(arguments: Str = usual) -> List<Text> {
   run_command(arguments, input: "list").stdout.lines()[1..].map(line => Text(line))
 }
 
 // ## Steps
 
-const conditioning = "conditioning at 25 C for 60 s"
-const amplitude = "amplitude sweep of gel at 1 Hz, from 100 to 100000 ppm"
-const frequency = "frequency sweep of gel at 5000 ppm, from 100 to 0.1 Hz"
-const three_listed: List<Text> = ["1. {conditioning}", "2. {amplitude}", "3. {frequency}"]
+pub const conditioning = "conditioning at 25 C for 60 s"
+pub const amplitude = "amplitude sweep of gel at 1 Hz, from 100 to 100000 ppm"
+pub const frequency = "frequency sweep of gel at 5000 ppm, from 100 to 0.1 Hz"
+pub const three_listed: List<Text> = ["1. {conditioning}", "2. {amplitude}", "3. {frequency}"]
 
 // A frequency sweep of gel at this strain, as a step, as its settings and as it's listed.
 fn gel_sweep(strain: Int) -> Step { samples.frequency("gel", strain) }
 
-fn gel_settings(strain: Int) -> Text {
+pub fn gel_settings(strain: Int) -> Text {
   "material = gel\nstrain_ppm = {strain}\nstart_hz = 100\nend_hz = 0.1\n"
 }
 
@@ -98,23 +98,23 @@ fn step_members(step: Step) -> Text {
 
 // ## Messages
 
-const question = "Edit the step again? If not, it's dropped. [y/n]"
-const too_high = "10001 ppm is outside the linear region of gel, 100 to 10000 ppm"
+pub const question = "Edit the step again? If not, it's dropped. [y/n]"
+pub const too_high = "10001 ppm is outside the linear region of gel, 100 to 10000 ppm"
 const narrowed = "5000 ppm is outside the linear region of gel, 100 to 1000 ppm"
-const unsaved = "error: there are unsaved changes; type save, or quit! to discard them"
+pub const unsaved = "error: there are unsaved changes; type save, or quit! to discard them"
 const discarded = "oscillate: the input ended, and unsaved changes were discarded"
-const stopped = "oscillate: stopped there, and any unsaved changes were discarded"
-const disk_full = "error: the save failed: p.json: the disk is full"
+pub const stopped = "oscillate: stopped there, and any unsaved changes were discarded"
+pub const disk_full = "error: the save failed: p.json: the disk is full"
 
 const file_changed =
   "error: not saved: the file has changed since it was read; type save! to replace it"
 
-fn lines(texts: [Text]) -> Text { texts.map(text => text + "\n").join("") }
+pub fn lines(texts: [Text]) -> Text { texts.map(text => text + "\n").join("") }
 
 // ## The editor
 
 // Sets what the technician saves in each run of the editor. With ":q" they leave without saving.
-fn will_type(drafts: [Text]) {
+pub fn will_type(drafts: [Text]) {
   main_host().edit_disk(
     disk => for index, draft in drafts { disk.files["typed/{index + 1}"] = copy draft.bytes }
   )
@@ -141,12 +141,12 @@ fn play_editor() -> u8 {
 
 // ## Typing commands
 
-fn type_in(commands: Str) -> CommandResult { run_command(usual, input: commands) }
+pub fn type_in(commands: Str) -> CommandResult { run_command(usual, input: commands) }
 
 // Only at a terminal does a session go on after a failure. `term` is the value of TERM, if it's
 // set. At a dumb terminal, Enter alone is no answer, so the question is worded as it is for piped
 // input.
-fn start_at_terminal(term: Str? = "dumb") -> HostProcess {
+pub fn start_at_terminal(term: Str? = "dumb") -> HostProcess {
   setting = if term is some(name) { "TERM={name} " } else { "" }
   run = start_command(setting + usual, has_terminal: true)
   expect run.wait_for_exit(1s) is none
@@ -155,14 +155,14 @@ fn start_at_terminal(term: Str? = "dumb") -> HostProcess {
 
 // Types the lines, pressing Enter after each, and lets the program carry them out. Returns what it
 // printed, without the prompts.
-fn enter(run: HostProcess, typed: Str) -> Text {
+pub fn enter(run: HostProcess, typed: Str) -> Text {
   shown = run.terminal_output().size
   run.type_text("{typed}\n".replace("\n", "\r"))
   _ = run.wait_for_exit(1s)
   run.terminal_output()[shown..].replace("\r\n", "\n").replace("> ", "")
 }
 
-fn expect_quit(run: HostProcess) {
+pub fn expect_quit(run: HostProcess) {
   expect enter(run, "quit") == ""
   expect run.exit_code() == 0
 }
@@ -230,19 +230,6 @@ test "help lists every command" with scenarios {
     listed = help.lines()[1..].map(line => Text(line.cut(' ').0))
     expect listed.join(" ") == "list regions regions insert edit move delete save quit help"
     expect help.contains("\nregions at T ")
-  })
-}
-
-test "a refused command changes nothing, and a terminal's session goes on" with scenarios {
-  in_lab(() => {
-    run = start_at_terminal()
-    expect enter(run, "delete 4\nmove 1 0\nundo") == lines([
-      "error: 4 isn't a step number from 1 to 3",
-      "error: 0 isn't a step number from 1 to 3",
-      "error: that isn't a command; type help for the list",
-    ])
-    expect enter(run, "list") == lines(three_listed)
-    expect_quit(run)
   })
 }
 
@@ -554,14 +541,6 @@ test "whatever fails during a save, the protocol is the old one or the new one" 
   in_lab(() => check_all_or_nothing(usual, input: "delete 3\nsave\nquit!"))
 }
 
-test "a reader that goes away ends the tool with 141" with scenarios {
-  in_lab(() => {
-    process = start_command(usual)
-    process.close_output()
-    expect process.wait_for_exit(1m) == 141
-  })
-}
-
 test "a protocol is written from nothing, a step at a time" with scenarios {
   in_lab(() => {
     remove_file("p.json")
@@ -746,76 +725,6 @@ test "however a step is abandoned, the protocol is as it was" (way: Abandonment,
     }
 
     expect read_file("p.json") == three_steps
-  })
-}
-
-test "a step is dropped if the input ends at the question" with scenarios {
-  in_lab(() => {
-    will_type([gel_settings(10_001)])
-    expect type_in("edit 3") == CommandResult {
-      stdout: "Opened 3 steps.\nThe protocol is unchanged.\n",
-      stderr: lines(["rejected: {too_high}", question]),
-    }
-  })
-}
-
-test "piped commands aren't swallowed by a question that they didn't expect" with scenarios {
-  in_lab(() => {
-    will_type([gel_settings(10_001)])
-    expect type_in("edit 3\ndelete 1\n{each("", "n\n")}delete 2\nsave\nquit") == CommandResult {
-      exit_code: 1,
-      stdout: "Opened 3 steps.\n",
-      stderr: lines([
-        "rejected: {too_high}",
-        question,
-        "error: expected y or n, but found: delete 1",
-        stopped,
-      ]),
-    }
-
-    expect read_file("p.json") == three_steps
-  })
-}
-
-test "a script doesn't delete the wrong step after a move or an insertion fails" with scenarios {
-  in_lab(() => {
-    will_type([":cq"])
-    (command, error): (Text, Text) = each(
-      ("move 4 1", "error: 4 isn't a step number from 1 to 3"),
-      ("insert 1 frequency", "error: the editor exited with code 1, so the protocol is unchanged"),
-    )
-    expect type_in("{command}\ndelete 2\nsave\nquit\n") == CommandResult {
-      exit_code: 1,
-      stdout: "Opened 3 steps.\n",
-      stderr: lines([error, stopped]),
-    }
-
-    expect read_file("p.json") == three_steps
-  })
-}
-
-test "piped input stops at any kind of failure, and an earlier save stands" with scenarios {
-  in_lab(() => {
-    (command, error): (Text, Text) = each(
-      ("lsit", "error: that isn't a command; type help for the list"),
-      ("insert 4 frequency", "error: 4 isn't a step number from 1 to 3"),
-      ("edit 3", "error: 3 isn't a step number from 1 to 2"),
-      ("move 1 0", "error: 0 isn't a step number from 1 to 2"),
-      ("delete 3", "error: 3 isn't a step number from 1 to 2"),
-      ("quit", unsaved),
-      ("save", disk_full),
-      ("save!", disk_full),
-    )
-    run = start_command(usual)
-    run.type_text("delete 3\nsave\nmove 1 2\n")
-    expect run.wait_for_exit(1s) is none
-    if error == disk_full { set_free_space(0) }
-
-    run.type_text("{command}\ndelete 1\nsave\n")
-    expect run.wait_for_exit(1m) == 1
-    expect run.stdout().ends_with("Saved 2 steps.\nStep 1 is now step 2.\n")
-    expect run.stderr() == lines([error, stopped])
-    expect saved_steps() == three_listed[..2]
   })
 }
 
@@ -1110,119 +1019,6 @@ test "a conditioning step that's inserted or edited needs no question, and its w
       "warning: step {first}: {too_hot(5000, 40)}",
       "warning: step {first + 2}: {too_hot(100, 40)}",
     ])
-  })
-}
-
-type Dropping = no | ctrl_c | ctrl_d
-
-const question_with_default = "Edit the step again? If not, it's dropped. [Y/n]"
-
-test "at a terminal, Enter edits a rejected step again, and n, Ctrl-C or Ctrl-D drops it"
-    with scenarios {
-  in_lab(() => {
-    will_type([gel_settings(10_001), gel_settings(99)])
-    run = start_at_terminal(term: none)
-    expect enter(run, "edit 3") == lines(["rejected: {too_high}", question_with_default])
-    expect enter(run, "").starts_with("rejected: 99 ppm is outside")
-
-    // The simulated terminal doesn't act on those keys, so this does what a real one would.
-    way = each(Dropping.all)
-    match way {
-      :no => _ = enter(run, "n")
-      :ctrl_c => run.signal(:int)
-      :ctrl_d => run.close_input()
-    }
-
-    expect becomes_true(5s, () => run.terminal_output().contains("The protocol is unchanged."))
-    if way is not :ctrl_d {
-      expect enter(run, "oops").contains("that isn't a command")
-      expect_quit(run)
-    }
-
-    expect run.wait_for_exit(5s) == 0
-  })
-}
-
-test "a dumb terminal asks again after Enter alone, as after anything else that's no answer"
-    with scenarios {
-  in_lab(() => {
-    will_type([gel_settings(10_001)])
-    run = start_at_terminal("dumb")
-    expect enter(run, "edit 3") == lines(["rejected: {too_high}", question])
-    expect enter(run, "perhaps") == lines([question])
-    expect enter(run, "") == lines([question])
-    expect read_file("shown/2") is none
-    expect enter(run, "n") == "The protocol is unchanged.\n"
-    expect_quit(run)
-  })
-}
-
-test "Ctrl-C at the question drops the step, and keeps unsaved changes" with scenarios {
-  in_lab(() => {
-    will_type([gel_settings(10_001), gel_settings(10_001)])
-    (term, asked): (Text, Text) = each(("dumb", question), ("xterm", question_with_default))
-    run = start_at_terminal(term)
-    expect enter(run, "delete 1").starts_with("Deleted")
-    for _ in 0..2 {
-      expect enter(run, "edit 2").ends_with(lines([asked]))
-      run.signal(:int)
-      expect run.wait_for_exit(1m) is none
-    }
-
-    kept: List<Text> = ["1. {amplitude}", "2. {frequency}"]
-    expect enter(run, "list") == lines(kept)
-    expect enter(run, "save") == "Saved 2 steps.\n"
-    expect_quit(run)
-    expect saved_steps() == kept
-  })
-}
-
-test "lines that come with the answer are run in order" with scenarios {
-  in_lab(() => {
-    will_type([gel_settings(10_001)])
-    run = start_at_terminal(each("dumb", "xterm"))
-    expect enter(run, "delete 1").starts_with("Deleted")
-    expect enter(run, "edit 2").ends_with("/n]\n")
-    expect enter(run, "n\ndelete 1\nsave\nquit").ends_with(lines([
-      "The protocol is unchanged.",
-      "Deleted step 1: {amplitude}",
-      "Saved 1 step.",
-    ]))
-    expect run.exit_code() == 0
-  })
-}
-
-test "Ctrl-C at the prompt doesn't lose unsaved changes" with scenarios {
-  in_lab(() => {
-    run = start_at_terminal(term: none)
-    expect enter(run, "delete 3").starts_with("Deleted")
-    run.signal(:int)
-    expect enter(run, "save") == "Saved 2 steps.\n"
-    run.signal(:int)
-    expect run.wait_for_exit(5s) == 130
-  })
-}
-
-test "Ctrl-C cancels the part of a line that Ctrl-D has already sent" with scenarios {
-  in_lab(() => {
-    run = start_at_terminal(term: none)
-    expect enter(run, "move 1 3") == "Step 1 is now step 3.\n"
-    run.type_text("delete 1")
-    expect run.wait_for_exit(1s) is none
-    run.signal(:int)
-    expect run.wait_for_exit(1s) is none
-    expect enter(run, "\nsave") == "Saved 3 steps.\n"
-    expect saved_steps() == ["1. {amplitude}", "2. {frequency}", "3. {conditioning}"]
-  })
-}
-
-test "SIGTERM ends the program, even at the question" with scenarios {
-  in_lab(() => {
-    will_type([gel_settings(10_001)])
-    run = start_at_terminal(term: none)
-    expect enter(run, "edit 3").ends_with(lines([question_with_default]))
-    run.signal(:term)
-    expect run.wait_for_exit(1s) == 143
   })
 }
 
