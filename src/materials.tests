@@ -192,7 +192,7 @@ test "no character that can't be seen takes a row away from its material" {
   }
 }
 
-test "nor does another way of writing the same letter or space" {
+test "no other way of writing a letter or a space takes a row away from its material" {
   (name, disguised) = each(
     ("\u{d6}l", "O\u{308}l"),
     ("gel A", "gel\u{a0}A"),
@@ -204,7 +204,7 @@ test "nor does another way of writing the same letter or space" {
   expect_refused(name, disguised)
 }
 
-test "nor does any letter's other case, however that's written" {
+test "no letter's other case, however that's written, takes a row away from its material" {
   for code in 0..0x11_0000 {
     c = Char.of(u32(code)) else continue
     letter = "{c}"
@@ -217,7 +217,7 @@ test "nor does any letter's other case, however that's written" {
   }
 }
 
-test "nor does a case that depends on the language, or on the rest of the word" {
+test "no case that depends on the language, or on the rest of the word, takes a row away" {
   (name, disguised) = each(
     ("ışık", "IŞIK"),
     ("ipek", "İPEK"),

@@ -86,7 +86,7 @@ test "a rejected sweep is opened again as it was typed, under the region's bound
   })
 }
 
-test "a mistyped setting or an unmeasured material is rejected in the same way" with scenarios {
+test "a mistyped setting or an unmeasured material is rejected with the question" with scenarios {
   in_lab(() => {
     will_type([gel_settings(0), gel_settings(500).replace("gel", "mud")])
     expect type_in("insert frequency\ny\nn").stderr == lines([
