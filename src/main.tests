@@ -1,11 +1,10 @@
 // These tests run the real main on a simulated machine.
 import io
 import server/scenarios {
-  CommandResult, HostProcess, becomes_true, check_all_or_nothing, main_host, read_file, remove_file,
-  run_command, start_command, write_file,
+  CommandResult, HostProcess, main_host, read_file, run_command, start_command, write_file,
 }
 import ./samples { conditioning_at }
-import ./step { AmplitudeSweep, Conditioning, Step, hertz }
+import ./step { AmplitudeSweep, Step, hertz }
 import ./temperature { degrees }
 
 // ## The lab
@@ -102,7 +101,7 @@ pub const question = "Edit the step again? If not, it's dropped. [y/n]"
 pub const too_high = "10001 ppm is outside the linear region of gel, 100 to 10000 ppm"
 pub const narrowed = "5000 ppm is outside the linear region of gel, 100 to 1000 ppm"
 pub const unsaved = "error: there are unsaved changes; type save, or quit! to discard them"
-const discarded = "oscillate: the input ended, and unsaved changes were discarded"
+pub const discarded = "oscillate: the input ended, and unsaved changes were discarded"
 pub const stopped = "oscillate: stopped there, and any unsaved changes were discarded"
 pub const disk_full = "error: the save failed: p.json: the disk is full"
 
@@ -168,16 +167,6 @@ pub fn expect_quit(run: HostProcess) {
 }
 
 // ## Tests
-
-test "the regions depend on the stated percentage" with scenarios {
-  in_lab(() => {
-    expect run_command("new.json sweeps.csv -t 5", input: "regions")
-      == CommandResult { stdout: "New protocol.\ngel: 100 to 10000 ppm\nwax: 10 to 50 ppm\n" }
-    expect run_command("new.json sweeps.csv -t 1.5", input: "regions")
-      == CommandResult { stdout: "New protocol.\ngel: 100 to 1000 ppm\nwax: 10 to 10 ppm\n" }
-    expect read_file("new.json") is none
-  })
-}
 
 test "it doesn't start without a tolerance and usable files" with scenarios {
   in_lab(() => {
@@ -248,217 +237,6 @@ test "unsaved changes are never discarded silently" with scenarios {
 
 test "a change that has been undone needs no save" with scenarios {
   in_lab(() => expect type_in("move 1 3\nmove 3 1\nquit").exit_code == 0)
-}
-
-test "after a save that's refused, the changes are still unsaved" with scenarios {
-  in_lab(() => {
-    write_file("sweeps.csv", sweeps + "\ngel,2000,900")
-    run = start_at_terminal()
-    expect enter(run, "delete 1\n{each("save", "save!")}\nquit").ends_with(lines([unsaved]))
-    run.close_input()
-    expect run.wait_for_exit(1m) == 1
-    expect run.stderr().ends_with(lines([discarded]))
-  })
-}
-
-test "after a save that fails, the changes are still unsaved, and can be saved later"
-    with scenarios {
-  in_lab(() => {
-    run = start_at_terminal()
-    _ = enter(run, "delete 3")
-    set_free_space(0)
-    expect enter(run, "{each("save", "save!")}\nquit") == lines([disk_full, unsaved])
-    expect read_file("p.json") == three_steps
-
-    set_free_space(1_000_000)
-    expect enter(run, "save") == "Saved 2 steps.\n"
-    expect_quit(run)
-    expect saved_steps() == three_listed[..2]
-  })
-}
-
-test "a save that fails with nothing to lose doesn't hold up quit" with scenarios {
-  in_lab(() => {
-    run = start_at_terminal()
-    set_free_space(0)
-    expect enter(run, "save") == lines([disk_full])
-    expect_quit(run)
-  })
-}
-
-test "after a save that may have been written, undoing the change still needs a save"
-    with scenarios {
-  in_lab(() => {
-    run = start_at_terminal()
-    _ = enter(run, "move 1 3")
-
-    // The new file is synced and put in place, but its folder can't be synced.
-    main_host().edit_disk(disk => disk.syncs_before_failure = 1)
-    expect enter(run, "save").starts_with("error: the save failed")
-    main_host().edit_disk(disk => disk.syncs_before_failure = none)
-    expect saved_steps() == ["1. {amplitude}", "2. {frequency}", "3. {conditioning}"]
-
-    expect enter(run, "move 3 1\nquit").ends_with(lines([unsaved]))
-    expect enter(run, "save!") == "Saved 3 steps.\n"
-    expect_quit(run)
-    expect saved_steps() == three_listed
-  })
-}
-
-test "a protocol with no steps is saved like any other" with scenarios {
-  in_lab(() => {
-    expect type_in("delete 1\ndelete 1\ndelete 1\nsave\nquit").stdout.ends_with("Saved 0 steps.\n")
-    expect type_in("list\ndelete 1") == CommandResult {
-      exit_code: 1,
-      stdout: "Opened 0 steps.\nThe protocol has no steps.\n",
-      stderr: lines(["error: the protocol has no steps", stopped]),
-    }
-
-    remove_file("p.json")
-    expect type_in("save").stdout == "New protocol.\nSaved 0 steps.\n"
-    expect type_in("").stdout == "Opened 0 steps.\n"
-  })
-}
-
-test "save! replaces someone else's change, and save doesn't" with scenarios {
-  in_lab(() => {
-    run = start_at_terminal()
-    _ = enter(run, "delete 3")
-    expect type_in("delete 1\nsave").exit_code == 0
-    expect enter(run, "save\nsave\nquit") == lines([file_changed, file_changed, unsaved])
-    expect saved_steps() == ["1. {amplitude}", "2. {frequency}"]
-
-    expect enter(run, "save!") == "Saved 2 steps.\n"
-    expect_quit(run)
-    expect saved_steps() == three_listed[..2]
-  })
-}
-
-test "a save! that fails doesn't let a later save replace someone else's change" with scenarios {
-  in_lab(() => {
-    run = start_at_terminal()
-    _ = enter(run, "delete 3")
-    expect type_in("delete 1\nsave").exit_code == 0
-    set_free_space(0)
-    expect enter(run, "save!") == lines([disk_full])
-
-    set_free_space(1_000_000)
-    expect enter(run, "save") == lines([file_changed])
-    expect saved_steps() == ["1. {amplitude}", "2. {frequency}"]
-  })
-}
-
-fn recording(percent: Str) -> Text {
-  three_steps.replace(`"steps"`, "\"tolerance_percent\": {percent}, \"steps\"")
-}
-
-fn other_tolerance(was: Str, now: Str) -> Text {
-  "warning: the protocol was saved with a tolerance of {was}%, and is now judged by {now}%"
-}
-
-test "another recorded percentage gets a warning, which is no failure and no change"
-    with scenarios {
-  in_lab(() => {
-    (recorded, shown) = each(("5", "5"), ("100.0", "100"), ("0", "0"), ("7.5001", "7.5001"))
-    write_file("p.json", recording(recorded))
-    expect run_command("p.json sweeps.csv -t 7.50", input: "quit") == CommandResult {
-      stdout: "Opened 3 steps.\n",
-      stderr: lines([other_tolerance(shown, "7.5")]),
-    }
-
-    expect read_file("p.json") == recording(recorded)
-  })
-}
-
-test "the same percentage, however it's written, or none gets no warning" with scenarios {
-  in_lab(() => {
-    write_file("p.json", each(three_steps, recording(each("5", "5.0", "5.00000000", "0.5e1"))))
-    expect run_command("p.json sweeps.csv -t {each("5", "5.00")}", input: "quit")
-      == CommandResult { stdout: "Opened 3 steps.\n" }
-  })
-}
-
-test "a protocol that records what can't be a tolerance isn't opened" with scenarios {
-  in_lab(() => {
-    damaged = recording(each("-1", "5.00001", "true"))
-    write_file("p.json", damaged)
-    result = type_in("save!")
-    expect result.exit_code == 2 and result.stderr.contains("tolerance_percent")
-    expect read_file("p.json") == damaged
-  })
-}
-
-test "each save records the command line's percentage, which is the one that judges"
-    with scenarios {
-  in_lab(() => {
-    warm: Step = :conditioning(Conditioning { temperature_c: 40, duration_s: 30 })
-    write_file("p.json", protocol_json([conditioning_at(25), gel_sweep(5000), warm]))
-    expect type_in("delete 3\nsave\nlsit\ndelete 1\nsave\n") == CommandResult {
-      exit_code: 1,
-      stdout: lines([
-        "Opened 3 steps.",
-        "Deleted step 3: conditioning at 40 C for 30 s",
-        "Saved 2 steps.",
-      ]),
-      stderr: lines(["error: that isn't a command; type help for the list", stopped]),
-    }
-
-    expect run_command("p.json sweeps.csv -t 60", input: "regions\nlist\nquit\n") == CommandResult {
-      stdout: lines([
-        "Opened 2 steps.",
-        "gel: 100 to 100000 ppm",
-        "wax: 10 to 200 ppm",
-        "1. {conditioning}",
-        "2. {frequency}",
-      ]),
-      stderr: lines([other_tolerance("5", "60")]),
-    }
-
-    expect run_command("p.json sweeps.csv -t 7.50", input: "{each("save", "save!")}\nquit\n")
-      == CommandResult {
-        stdout: "Opened 2 steps.\nSaved 2 steps.\n",
-        stderr: lines([other_tolerance("5", "7.5")]),
-      }
-
-    saved = read_file("p.json")
-    expect run_command("p.json sweeps.csv -t 1", input: "regions\nsave\nlist\n") == CommandResult {
-      exit_code: 1,
-      stdout: "Opened 2 steps.\ngel: 100 to 1000 ppm\nwax: 10 to 10 ppm\n",
-      stderr: lines([
-        other_tolerance("7.5", "1"),
-        "warning: step 2: {narrowed}",
-        "error: not saved: step 2: {narrowed}",
-        stopped,
-      ]),
-    }
-
-    expect read_file("p.json") == saved
-  })
-}
-
-test "of two technicians who save at once, one is told, and no change is mixed in" with scenarios {
-  in_lab(() => {
-    (first, second) = (start_command(usual), start_command(usual))
-    first.type_text("delete 1\n")
-    second.type_text("delete 3\n")
-    expect becomes_true(1s, () => [first, second].all(run => run.stdout().contains("Deleted")))
-    for run in [first, second] { run.type_text("save\nquit!\n") }
-
-    codes = [first, second].map(run => run.wait_for_exit(1m) else -1)
-    expect codes.sorted() == [0, 1]
-    (loser, kept) = if codes[0] == 0 {
-      (second, [amplitude, frequency])
-    } else {
-      (first, [conditioning, amplitude])
-    }
-
-    expect loser.stderr() == lines([file_changed, stopped])
-    expect saved_steps() == ["1. {kept[0]}", "2. {kept[1]}"]
-  })
-}
-
-test "whatever fails during a save, the protocol is the old one or the new one" with scenarios {
-  in_lab(() => check_all_or_nothing(usual, input: "delete 3\nsave\nquit!"))
 }
 
 type Position = Int where 0 <= it <= 3  // The protocol starts with two steps.
