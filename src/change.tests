@@ -24,7 +24,7 @@ test "each kind of change reports the sweeps that it upsets, in order, by their 
   expect upset_by(:move(5, 2), steps) == [4]
 }
 
-test "a sweep that's moved is reported too" {
+test "a sweep that's moved out of its region is itself reported" {
   steps: List<Step> = [conditioning_at(25), gel(5000), conditioning_at(80), gel(500)]
   expect upset_by(:move(2, 4), steps) == [4]
   expect upset_by(:move(4, 1), steps) == [1]

@@ -6,53 +6,9 @@ import ./samples { conditioning_at }
 import ./step { AmplitudeSweep, Step, hertz }
 import ./temperature { degrees }
 
-// ## The lab
-
-// At 5%, gel's region is 100 to 10000 ppm and wax's is 10 to 50 ppm.
-pub const sweeps = """
-  material,strain_ppm,storage_modulus_pa
-  gel,100,1000
-  gel,1000,990
-  gel,10000,950
-  gel,100000,400
-  wax,10,52000
-  wax,50,51000
-  wax,200,30000
-  """
-
-pub const three_steps: Text = protocol_json([
-  conditioning_at(25),
-  :amplitude(AmplitudeSweep {
-    material: "gel",
-    frequency_hz: 1,
-    start_strain_ppm: 100,
-    end_strain_ppm: 100_000,
-  }),
-  gel_sweep(5000),
-])
-
-pub const usual = "p.json sweeps.csv -t 5"
-
-pub fn in_lab(scene: fn()) {
-  scenarios.run(
-    main,
-    autostart: false,
-    settings: ["EDITOR=vi", "TMPDIR=."],
-    other_programs: fake_editor,
-    files: [("sweeps.csv", sweeps), ("p.json", three_steps)],
-    scene,
-  )
-}
-
-pub fn set_free_space(bytes: Int) { main_host().edit_disk(disk => disk.free_bytes = bytes) }
-
-// Lists the saved protocol, in a session of its own.
-pub fn saved_steps(arguments: Str = usual) -> List<Text> {
-  run_command(arguments, input: "list").stdout.lines()[1..].map(line => Text(line))
-}
-
 // ## Steps
 
+// The steps of `three_steps`, as they're listed.
 pub const conditioning = "conditioning at 25 C for 60 s"
 pub const amplitude = "amplitude sweep of gel at 1 Hz, from 100 to 100000 ppm"
 pub const frequency = "frequency sweep of gel at 5000 ppm, from 100 to 0.1 Hz"
@@ -66,15 +22,6 @@ pub fn gel_settings(strain: Int) -> Text {
 }
 
 pub fn gel_summary(strain: Int) -> Text { frequency.replace("5000", "{strain}") }
-
-// A protocol's file, with no tolerance recorded. It's spelled out here, and not left to the
-// program's own encoder, so that the tests notice if the format changes.
-pub fn protocol_json(steps: [Step]) -> Text {
-  entries = List.filled_by(steps.size, index => """
-    \{"number": {index + 1}, "step": \{{step_members(steps[index])}}}
-    """)
-  "\{\"steps\": [{entries.join(",\n")}]}"
-}
 
 fn step_members(step: Step) -> Text {
   match step {
@@ -92,6 +39,15 @@ fn step_members(step: Step) -> Text {
       "start_hz": {hertz(sweep.start_hz)}, "end_hz": {hertz(sweep.end_hz)}
       """
   }
+}
+
+// A protocol's file, with no tolerance recorded. It's spelled out here, and not left to the
+// program's own encoder, so that the tests notice if the format changes.
+pub fn protocol_json(steps: [Step]) -> Text {
+  entries = List.filled_by(steps.size, index => """
+    \{"number": {index + 1}, "step": \{{step_members(steps[index])}}}
+    """)
+  "\{\"steps\": [{entries.join(",\n")}]}"
 }
 
 // ## Messages
@@ -137,8 +93,55 @@ fn play_editor() -> u8 {
   if typed.contains(":cq") { 1 } else { 0 }
 }
 
+// ## The lab
+
+// At 5%, gel's region is 100 to 10000 ppm and wax's is 10 to 50 ppm.
+pub const sweeps = """
+  material,strain_ppm,storage_modulus_pa
+  gel,100,1000
+  gel,1000,990
+  gel,10000,950
+  gel,100000,400
+  wax,10,52000
+  wax,50,51000
+  wax,200,30000
+  """
+
+pub const three_steps: Text = protocol_json([
+  conditioning_at(25),
+  :amplitude(AmplitudeSweep {
+    material: "gel",
+    frequency_hz: 1,
+    start_strain_ppm: 100,
+    end_strain_ppm: 100_000,
+  }),
+  gel_sweep(5000),
+])
+
+pub const usual = "p.json sweeps.csv -t 5"
+
+// Plays the scene on a machine whose sweeps.csv is `sweeps`, and whose p.json is `three_steps`.
+pub fn in_lab(scene: fn()) {
+  scenarios.run(
+    main,
+    autostart: false,
+    settings: ["EDITOR=vi", "TMPDIR=."],
+    other_programs: fake_editor,
+    files: [("sweeps.csv", sweeps), ("p.json", three_steps)],
+    scene,
+  )
+}
+
+pub fn set_free_space(bytes: Int) { main_host().edit_disk(disk => disk.free_bytes = bytes) }
+
+// Lists the saved protocol, in a session of its own.
+pub fn saved_steps(arguments: Str = usual) -> List<Text> {
+  run_command(arguments, input: "list").stdout.lines()[1..].map(line => Text(line))
+}
+
 // ## Typing commands
 
+// Pipes the commands to a session of their own.
 pub fn type_in(commands: Str) -> CommandResult { run_command(usual, input: commands) }
 
 // Only at a terminal does a session go on after a failure. `term` is the value of TERM, if it's
