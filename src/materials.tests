@@ -65,6 +65,14 @@ test "a header is refused for the first column that it lacks, with or without ro
   }
 }
 
+test "a first row that isn't one valid line is reported before a column that's missing" {
+  expect described("foo,bar\n1,2,3\n")
+    == "a row has a different number of cells than the header, on line 2"
+  expect described("foo,bar\n\"1\n\",2\n") == "line 2: a quoted cell runs on to the next line"
+  expect described("material,strain_ppm\ngel,x\n")
+    == "storage_modulus_pa: there's no column with this name, on line 2"
+}
+
 test "a second point at one strain is refused" {
   expect described(header + "gel,10,5\nwax,10,5\ngel,10,6\n")
     == "line 4: gel already has a point at 10 ppm"

@@ -145,6 +145,21 @@ test "a row that's alone at its temperature is refused" with scenarios {
   })
 }
 
+test "a repeated point is reported before an earlier row that's alone" with scenarios {
+  in_lab(() => {
+    expect_unusable(
+      lines([
+        "material,strain_ppm,storage_modulus_pa",
+        "gle,100,1000",
+        "wax,10,5000",
+        "wax,50,4900",
+        "wax,10,5100",
+      ]),
+      "line 5: wax already has a point at 10 ppm",
+    )
+  })
+}
+
 test "ditto marks don't hide the row between them" with scenarios {
   in_lab(() => {
     expect_unusable(
