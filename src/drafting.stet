@@ -1,6 +1,7 @@
 // Has the technician edit one step, until it's accepted or they give it up.
 import ./form
 import ./materials { Regions }
+import ./region_listing
 import ./step { Kind, Step, is_meaningful }
 import ./technician
 import ./temperature { Celsius }
@@ -61,7 +62,7 @@ pub fn draft_step(
 
   heading = "Step {number} ({kind.name}). To abandon this edit, delete every line."
   footer = if kind is :frequency {
-    ["Linear regions:"] + materials.describe_at(regions, temperature)
+    ["Linear regions:"] + region_listing.describe_at(regions, temperature)
   } else {
     []
   }

@@ -1,3 +1,5 @@
+import ./region_listing { describe, describe_at }
+
 const header = "material,strain_ppm,storage_modulus_pa\n"
 
 fn described(text: Str) -> Text {

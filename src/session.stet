@@ -4,11 +4,11 @@ import ./change { Change }
 import ./command { Command }
 import ./drafting { draft_step }
 import ./form
-import ./materials
 import ./measurements { Measurements, Unreadable }
 import ./protocol { Protocol, is_accepted, temperature_before, with_step, without_step }
 import ./protocol_file { ProtocolFile, RejectedStep, rejected_steps }
 import ./region { percentage }
+import ./region_listing
 import ./step { Kind, Step }
 import ./technician { print }
 
@@ -169,9 +169,9 @@ pub fn Session.run(edit self, typed: Command) -> Next {
 
   match typed {
     :list => @list()
-    :regions => print_lines(materials.describe(@measurements.regions))
+    :regions => print_lines(region_listing.describe(@measurements.regions))
     :regions_at(temperature) =>
-      print_lines(materials.describe_at(@measurements.regions, temperature))
+      print_lines(region_listing.describe_at(@measurements.regions, temperature))
     :insert(number, kind) => @insert(number else (@protocol.steps.size + 1), kind)
     :change(number) => @change(number)
     :move(source, target) => @apply(:move(source, target), "Step {source} is now step {target}.")
