@@ -3,7 +3,7 @@ import csv
 import unicode
 import ./modulus { Modulus, modulus_rule }
 import ./profile { Profile }
-import ./region { Region, Strain, Sweep, Tolerance }
+import ./region { Region, Strain, Points, Tolerance }
 import ./set_points { SetPoint, SetPoints }
 import ./spelling { LookAlike, Names }
 import ./temperature { Celsius, celsius_rule, degrees, read_celsius }
@@ -20,33 +20,31 @@ fn is_name(text: Str) -> Bool {
 
 pub type Regions = Map<Text, Profile>
 
-// One material's amplitude sweeps, by temperature. Without that column there's one, under none.
-type Sweeps = Map<Celsius?, MeasuredSweep>
+// One amplitude sweep: the rows of one material at one temperature.
+data Sweep { first_line: Int, points: Points }
 
-data MeasuredSweep { first_line: Int, points: Sweep }
+// Without the column temperature_c, a material has just one sweep, which is under none.
+type SweepsByTemperature = Map<Celsius?, Sweep>
+type SweepsByMaterial = Map<Text, SweepsByTemperature>
 
 // Decimals are read as text, since instruments write 1.2e3, which csv doesn't take for one.
-data Point {
-  material: Material,
-  temperature_c: Text?,
-  strain_ppm: Strain,
-  storage_modulus_pa: Text,
-}
+data Row { material: Material, temperature_c: Text?, strain_ppm: Strain, storage_modulus_pa: Text }
 
-Point is csv.Csv
+Row is csv.Csv
 
-const point_options = csv.RecordOptions { trim_cells: true, allow_missing: ["temperature_c"] }
+const row_options = csv.RecordOptions { trim_cells: true, allow_missing: ["temperature_c"] }
 
+// A `sweep_label` names a sweep as `label` does.
 pub type Unusable =
   | spans_lines(line: Int)
   | look_alike_column(name: Text)
   | bad_modulus(line: Int)
   | bad_temperature(line: Int)
-  | repeated(line: Int, sweep: Text, strain: Int)
-  | too_close(line: Int, sweep: Text, earlier: SetPoint)
+  | repeated(line: Int, sweep_label: Text, strain: Int)
+  | too_close(line: Int, sweep_label: Text, earlier: SetPoint)
   | look_alike(line: Int, material: Text, earlier: LookAlike)
-  | no_plateau(sweep: Text)
-  | one_point(line: Int, sweep: Text)
+  | no_plateau(sweep_label: Text)
+  | one_point(line: Int, sweep_label: Text)
 
 pub Unusable is Shown {
   fn text(self) -> Text {
@@ -55,15 +53,18 @@ pub Unusable is Shown {
       :look_alike_column(name) => "{name} looks like the column temperature_c"
       :bad_modulus(line) => "line {line}: storage_modulus_pa must be {modulus_rule}"
       :bad_temperature(line) => "line {line}: temperature_c must be {celsius_rule}"
-      :repeated(line, sweep, strain) => "line {line}: {sweep} already has a point at {strain} ppm"
-      :too_close(line, sweep, earlier) => "line {line}: {sweep} is less than 1 C from the "
-        + "{degrees(earlier.temperature)} C on line {earlier.line}"
+      :repeated(line, sweep_label, strain) =>
+        "line {line}: {sweep_label} already has a point at {strain} ppm"
+      :too_close(line, sweep_label, earlier) =>
+        "line {line}: {sweep_label} is less than 1 C from the "
+          + "{degrees(earlier.temperature)} C on line {earlier.line}"
       :look_alike(
         line, material, earlier,
       ) => "line {line}: {material} looks like the name on line {earlier.line}, "
         + if earlier.has_other_case { "apart from its case" } else { "but has other characters" }
-      :no_plateau(sweep) => "the modulus of {sweep} at its lowest strain must be above 0"
-      :one_point(line, sweep) => "line {line}: the sweep of {sweep} has only one point"
+      :no_plateau(sweep_label) =>
+        "the modulus of {sweep_label} at its lowest strain must be above 0"
+      :one_point(line, sweep_label) => "line {line}: the sweep of {sweep_label} has only one point"
     }
   }
 }
@@ -90,16 +91,16 @@ pub fn read_regions(text: Str, tolerance: Tolerance) -> Regions {
   measured = read_sweeps(text)
 
   // Decoding a row checks the header. If there was no row, this checks it in the same way.
-  if measured.is_empty() { _ = csv.decode<Point>(text, ',', point_options) }
+  if measured.is_empty() { _ = csv.decode<Row>(text, ',', row_options) }
 
   var regions = Regions()
   for material, sweeps in measured { regions[material] = profile_of(material, sweeps, tolerance) }
-  if first_lone_row(measured) is some((line, sweep)) { fail Unusable.one_point(line, sweep) }
+  if first_lone_row(measured) is some((line, lone)) { fail Unusable.one_point(line, lone) }
   regions
 }
 
 // Returns the earliest line whose sweep has no other, and that sweep's label.
-fn first_lone_row(measured: Map<Text, Sweeps>) -> (Int, Text)? {
+fn first_lone_row(measured: SweepsByMaterial) -> (Int, Text)? {
   claim (result is none) == every _, sweeps in measured {
     every _, sweep in sweeps { sweep.points.size >= 2 }
   }
@@ -116,7 +117,7 @@ fn first_lone_row(measured: Map<Text, Sweeps>) -> (Int, Text)? {
   first
 }
 
-spec fn is_profile_of(profile: Profile, sweeps: Sweeps, tolerance: Tolerance) -> Bool {
+spec fn is_profile_of(profile: Profile, sweeps: SweepsByTemperature, tolerance: Tolerance) -> Bool {
   every temperature: Celsius? {
     if sweeps.get(temperature) is some(sweep) {
       profile.regions.has(temperature)
@@ -127,7 +128,7 @@ spec fn is_profile_of(profile: Profile, sweeps: Sweeps, tolerance: Tolerance) ->
   }
 }
 
-fn profile_of(material: Str, sweeps: Sweeps, tolerance: Tolerance) -> Profile {
+fn profile_of(material: Str, sweeps: SweepsByTemperature, tolerance: Tolerance) -> Profile {
   claim if succeeds { is_profile_of(result, sweeps, tolerance) }
 
   var regions = Map<Celsius?, Region>()
@@ -139,10 +140,10 @@ fn profile_of(material: Str, sweeps: Sweeps, tolerance: Tolerance) -> Profile {
   Profile(regions)
 }
 
-fn read_sweeps(text: Str) -> Map<Text, Sweeps> {
-  // Each point that's read is in the sweep of its own material and temperature.
+fn read_sweeps(text: Str) -> SweepsByMaterial {
+  // Each row that's read is a point in the sweep of its own material and temperature.
   claim if succeeds {
-    every csv.Reader.decode<Point>(_, _) returned point { has_point(result, point) }
+    every csv.Reader.decode<Row>(_, _) returned row { has_point(result, row) }
   }
 
   // A sweep has no other points.
@@ -165,8 +166,8 @@ fn read_sweeps(text: Str) -> Map<Text, Sweeps> {
   // No row is skipped. The header and the end of the text each take one call of `next`.
   claim if succeeds {
     last csv.Reader.next returned false
-      and csv.Reader.decode<Point> never failed
-      and csv.Reader.decode<Point>.calls.size == csv.Reader.next.calls.size - 2
+      and csv.Reader.decode<Row> never failed
+      and csv.Reader.decode<Row>.calls.size == csv.Reader.next.calls.size - 2
   }
 
   // Nor is one hidden in a cell of the header or of another row.
@@ -174,14 +175,14 @@ fn read_sweeps(text: Str) -> Map<Text, Sweeps> {
     last csv.named_reader returned header and is_one_line(header.names)
   }
 
-  claim before csv.Reader.decode<Point>(reader, _) { is_one_line(reader.row) }
+  claim before csv.Reader.decode<Row>(reader, _) { is_one_line(reader.row) }
 
-  var measured = Map<Text, Sweeps>(), rows = csv.named_reader(text, ',')
+  var measured = SweepsByMaterial(), rows = csv.named_reader(text, ',')
   check_one_line(rows.names, rows.line)
   var names = Names(), set_points = SetPoints()
   has_column = has_temperature_column(rows.names)
   while rows.next() {
-    invariant every csv.Reader.decode<Point>(_, _) returned point { has_point(measured, point) }
+    invariant every csv.Reader.decode<Row>(_, _) returned row { has_point(measured, row) }
     invariant every material: Text, temperature: Celsius?, strain: Strain {
       if modulus_at(measured, material, temperature, strain) is not none {
         was_read(material, temperature, strain)
@@ -193,31 +194,24 @@ fn read_sweeps(text: Str) -> Map<Text, Sweeps> {
     }
 
     check_one_line(rows.row, rows.line)
-    point = rows.decode<Point>(point_options)
-    modulus = Modulus.read(point.storage_modulus_pa) else fail Unusable.bad_modulus(rows.line)
-    temperature = point.temperature()
+    row = rows.decode<Row>(row_options)
+    modulus = Modulus.read(row.storage_modulus_pa) else fail Unusable.bad_modulus(rows.line)
+    temperature = row.temperature()
     if (temperature is not none) != has_column { fail Unusable.bad_temperature(rows.line) }
 
     // A row that went to a look-alike would be missed by its material, and might widen its region.
-    if not measured.has(point.material) and names.add(point.material, rows.line) is some(earlier) {
-      fail Unusable.look_alike(rows.line, point.material, earlier)
+    if not measured.has(row.material) and names.add(row.material, rows.line) is some(earlier) {
+      fail Unusable.look_alike(rows.line, row.material, earlier)
     }
 
     if temperature is some(set)
-        and not has_sweep(measured, point.material, set)
-        and set_points.add(point.material, set, rows.line) is some(earlier) {
-      fail Unusable.too_close(rows.line, label(point.material, set), earlier)
+        and not has_sweep(measured, row.material, set)
+        and set_points.add(row.material, set, rows.line) is some(earlier) {
+      fail Unusable.too_close(rows.line, label(row.material, set), earlier)
     }
 
-    if not add_point(
-      edit measured,
-      point.material,
-      temperature,
-      point.strain_ppm,
-      modulus,
-      rows.line,
-    ) {
-      fail Unusable.repeated(rows.line, label(point.material, temperature), point.strain_ppm)
+    if not add_point(edit measured, row.material, temperature, row.strain_ppm, modulus, rows.line) {
+      fail Unusable.repeated(rows.line, label(row.material, temperature), row.strain_ppm)
     }
   }
 
@@ -233,13 +227,13 @@ spec fn is_one_line(cells: [Text]) -> Bool {
   every cell in cells { not cell.has('\n') and not cell.has('\r') }
 }
 
-fn has_sweep(measured: Map<Text, Sweeps>, material: Str, temperature: Celsius?) -> Bool {
+fn has_sweep(measured: SweepsByMaterial, material: Str, temperature: Celsius?) -> Bool {
   measured.get(material) is some(sweeps) and sweeps.has(temperature)
 }
 
 // Returns false if that sweep already has a point at that strain.
 fn add_point(
-  edit measured: Map<Text, Sweeps>,
+  edit measured: SweepsByMaterial,
   material: Str,
   temperature: Celsius?,
   strain: Strain,
@@ -263,14 +257,13 @@ fn add_point(
       == (has_sweep(old measured, m, t) or (m == material and t == temperature))
   }
 
-  edit sweeps = measured.get_or_insert(material, Sweeps())
-  edit sweep =
-    sweeps.get_or_insert(temperature, MeasuredSweep { first_line: line, points: Sweep() })
+  edit sweeps = measured.get_or_insert(material, SweepsByTemperature())
+  edit sweep = sweeps.get_or_insert(temperature, Sweep { first_line: line, points: Points() })
   sweep.points.put(strain, modulus) is none
 }
 
 spec fn modulus_at(
-  measured: Map<Text, Sweeps>,
+  measured: SweepsByMaterial,
   material: Str,
   temperature: Celsius?,
   strain: Strain,
@@ -279,7 +272,7 @@ spec fn modulus_at(
   (try sweeps.get(temperature)).points.get(strain)
 }
 
-// A Point can't tell a blank cell from a missing column. This trims the names as csv does.
+// A Row can't tell a blank cell from a missing column. This trims the names as csv does.
 fn has_temperature_column(names: [Text]) -> Bool {
   columns = names.map(name => name.trim_chars(blank))
   for column in columns {
@@ -294,16 +287,16 @@ fn has_temperature_column(names: [Text]) -> Bool {
 
 const blank = ascii_set(" \t")
 
-fn Point.temperature(self) -> Celsius? { read_celsius(try @temperature_c) }
+fn Row.temperature(self) -> Celsius? { read_celsius(try @temperature_c) }
 
-spec fn has_point(measured: Map<Text, Sweeps>, point: Point) -> Bool {
-  modulus_at(measured, point.material, point.temperature(), point.strain_ppm) is some(modulus)
-    and Modulus.read(point.storage_modulus_pa) == modulus
+spec fn has_point(measured: SweepsByMaterial, row: Row) -> Bool {
+  modulus_at(measured, row.material, row.temperature(), row.strain_ppm) is some(modulus)
+    and Modulus.read(row.storage_modulus_pa) == modulus
 }
 
 spec fn was_read(material: Str, temperature: Celsius?, strain: Int) -> Bool {
-  any csv.Reader.decode<Point>(_, _) returned point {
-    point.material == material and point.temperature() == temperature and point.strain_ppm == strain
+  any csv.Reader.decode<Row>(_, _) returned row {
+    row.material == material and row.temperature() == temperature and row.strain_ppm == strain
   }
 }
 

@@ -1,9 +1,9 @@
 import ./modulus { Coarse }
 
 fn region_of(points: [(Strain, Coarse)], tolerance: Tolerance) -> (Int, Int)? {
-  var sweep = Sweep()
-  for (strain, coarse) in points { sweep[strain] = Modulus { coarse } }
-  region = try linear_region(sweep, tolerance)
+  var measured = Points()
+  for (strain, coarse) in points { measured[strain] = Modulus { coarse } }
+  region = try linear_region(measured, tolerance)
   (region.low, region.high)
 }
 
