@@ -5,6 +5,7 @@ import io
 import sockets
 import system
 import user
+import ./analysis
 import ./command
 import ./drafting
 import ./materials { Regions }
@@ -18,7 +19,7 @@ import ./technician
 claim never uses files except [files.read, ProtocolFile.save, user.any_editor]
 
 // The regions are worked out only from the file and the tolerance on the command line.
-claim never uses materials.read_regions except [Measurements.read]
+claim never uses analysis.read_regions except [Measurements.read]
 
 claim before Measurements.read(file, tolerance) {
   last cli.read<Options> returned options

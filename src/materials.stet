@@ -1,12 +1,7 @@
-// Reads the lab's amplitude sweeps, and finds each material's linear regions.
-import csv
+// The materials that the lab has measured, and their linear regions.
 import unicode
-import ./modulus { Modulus, modulus_rule }
 import ./profile { Profile }
-import ./region { Region, Strain, Points, Tolerance }
-import ./set_points { SetPoint, SetPoints }
-import ./spelling { LookAlike, Names }
-import ./temperature { Celsius, celsius_rule, degrees, read_celsius }
+import ./temperature { Celsius, degrees }
 
 // A name has to come back unchanged from a line of a step's settings, and be safe to print.
 pub type Material = Text
@@ -19,286 +14,6 @@ fn is_name(text: Str) -> Bool {
 }
 
 pub type Regions = Map<Text, Profile>
-
-// One amplitude sweep: the rows of one material at one temperature.
-data Sweep { first_line: Int, points: Points }
-
-// Without the column temperature_c, a material has just one sweep, which is under none.
-type SweepsByTemperature = Map<Celsius?, Sweep>
-type SweepsByMaterial = Map<Text, SweepsByTemperature>
-
-// Decimals are read as text, since instruments write 1.2e3, which csv doesn't take for one.
-data Row { material: Material, temperature_c: Text?, strain_ppm: Strain, storage_modulus_pa: Text }
-
-Row is csv.Csv
-
-const row_options = csv.RecordOptions { trim_cells: true, allow_missing: ["temperature_c"] }
-
-// A `sweep_label` names a sweep as `label` does.
-pub type Unusable =
-  | spans_lines(line: Int)
-  | look_alike_column(name: Text)
-  | bad_modulus(line: Int)
-  | bad_temperature(line: Int)
-  | repeated(line: Int, sweep_label: Text, strain: Int)
-  | too_close(line: Int, sweep_label: Text, earlier: SetPoint)
-  | look_alike(line: Int, material: Text, earlier: LookAlike)
-  | no_plateau(sweep_label: Text)
-  | one_point(line: Int, sweep_label: Text)
-
-pub Unusable is Shown {
-  fn text(self) -> Text {
-    match self {
-      :spans_lines(line) => "line {line}: a quoted cell runs on to the next line"
-      :look_alike_column(name) => "{name} looks like the column temperature_c"
-      :bad_modulus(line) => "line {line}: storage_modulus_pa must be {modulus_rule}"
-      :bad_temperature(line) => "line {line}: temperature_c must be {celsius_rule}"
-      :repeated(line, sweep_label, strain) =>
-        "line {line}: {sweep_label} already has a point at {strain} ppm"
-      :too_close(line, sweep_label, earlier) =>
-        "line {line}: {sweep_label} is less than 1 C from the "
-          + "{degrees(earlier.temperature)} C on line {earlier.line}"
-      :look_alike(
-        line, material, earlier,
-      ) => "line {line}: {material} looks like the name on line {earlier.line}, "
-        + if earlier.has_other_case { "apart from its case" } else { "but has other characters" }
-      :no_plateau(sweep_label) =>
-        "the modulus of {sweep_label} at its lowest strain must be above 0"
-      :one_point(line, sweep_label) => "line {line}: the sweep of {sweep_label} has only one point"
-    }
-  }
-}
-
-pub fn read_regions(text: Str, tolerance: Tolerance) -> Regions {
-  // Each material that was measured has the regions of its own sweeps, and no other has any.
-  claim if succeeds {
-    last read_sweeps(text) returned measured and every material: Text {
-      if measured.get(material) is some(sweeps) {
-        result.has(material) and is_profile_of(result[material], sweeps, tolerance)
-      } else {
-        not result.has(material)
-      }
-    }
-  }
-
-  // No row is alone in its sweep, as one with a slip in its name or its temperature would be.
-  claim if succeeds {
-    last read_sweeps(text) returned measured and every _, sweeps in measured {
-      every _, sweep in sweeps { sweep.points.size >= 2 }
-    }
-  }
-
-  measured = read_sweeps(text)
-
-  // Decoding a row checks the header. If there was no row, this checks it in the same way.
-  if measured.is_empty() { _ = csv.decode<Row>(text, ',', row_options) }
-
-  var regions = Regions()
-  for material, sweeps in measured { regions[material] = profile_of(material, sweeps, tolerance) }
-  if first_lone_row(measured) is some((line, lone)) { fail Unusable.one_point(line, lone) }
-  regions
-}
-
-// Returns the earliest line whose sweep has no other, and that sweep's label.
-fn first_lone_row(measured: SweepsByMaterial) -> (Int, Text)? {
-  claim (result is none) == every _, sweeps in measured {
-    every _, sweep in sweeps { sweep.points.size >= 2 }
-  }
-
-  var first: (Int, Text)? = none
-  for material, sweeps in measured {
-    for temperature, sweep in sweeps {
-      if sweep.points.size >= 2 { continue }
-      if first is some((line, _)) and line < sweep.first_line { continue }
-      first = (sweep.first_line, label(material, temperature))
-    }
-  }
-
-  first
-}
-
-spec fn is_profile_of(profile: Profile, sweeps: SweepsByTemperature, tolerance: Tolerance) -> Bool {
-  every temperature: Celsius? {
-    if sweeps.get(temperature) is some(sweep) {
-      profile.regions.has(temperature)
-        and region.linear_region(sweep.points, tolerance) == profile.regions[temperature]
-    } else {
-      not profile.regions.has(temperature)
-    }
-  }
-}
-
-fn profile_of(material: Str, sweeps: SweepsByTemperature, tolerance: Tolerance) -> Profile {
-  claim if succeeds { is_profile_of(result, sweeps, tolerance) }
-
-  var regions = Map<Celsius?, Region>()
-  for temperature, sweep in sweeps {
-    regions[temperature] = region.linear_region(sweep.points, tolerance)
-      else fail Unusable.no_plateau(label(material, temperature))
-  }
-
-  Profile(regions)
-}
-
-fn read_sweeps(text: Str) -> SweepsByMaterial {
-  // Each row that's read is a point in the sweep of its own material and temperature.
-  claim if succeeds {
-    every csv.Reader.decode<Row>(_, _) returned row { has_point(result, row) }
-  }
-
-  // A sweep has no other points.
-  claim if succeeds {
-    every material, sweeps in result {
-      every temperature, sweep in sweeps {
-        every strain, _ in sweep.points { was_read(material, temperature, strain) }
-      }
-    }
-  }
-
-  // A sweep that holds at every temperature is never mixed in with those that have one.
-  claim if succeeds {
-    last has_temperature_column returned has_column
-      and every material: Text, temperature: Celsius? {
-        if has_sweep(result, material, temperature) { (temperature is not none) == has_column }
-      }
-  }
-
-  // No row is skipped. The header and the end of the text each take one call of `next`.
-  claim if succeeds {
-    last csv.Reader.next returned false
-      and csv.Reader.decode<Row> never failed
-      and csv.Reader.decode<Row>.calls.size == csv.Reader.next.calls.size - 2
-  }
-
-  // Nor is one hidden in a cell of the header or of another row.
-  claim if succeeds {
-    last csv.named_reader returned header and is_one_line(header.names)
-  }
-
-  claim before csv.Reader.decode<Row>(reader, _) { is_one_line(reader.row) }
-
-  var measured = SweepsByMaterial(), rows = csv.named_reader(text, ',')
-  check_one_line(rows.names, rows.line)
-  var names = Names(), set_points = SetPoints()
-  has_column = has_temperature_column(rows.names)
-  while rows.next() {
-    invariant every csv.Reader.decode<Row>(_, _) returned row { has_point(measured, row) }
-    invariant every material: Text, temperature: Celsius?, strain: Strain {
-      if modulus_at(measured, material, temperature, strain) is not none {
-        was_read(material, temperature, strain)
-      }
-    }
-
-    invariant every material: Text, temperature: Celsius? {
-      if has_sweep(measured, material, temperature) { (temperature is not none) == has_column }
-    }
-
-    check_one_line(rows.row, rows.line)
-    row = rows.decode<Row>(row_options)
-    modulus = Modulus.read(row.storage_modulus_pa) else fail Unusable.bad_modulus(rows.line)
-    temperature = row.temperature()
-    if (temperature is not none) != has_column { fail Unusable.bad_temperature(rows.line) }
-
-    // A row that went to a look-alike would be missed by its material, and might widen its region.
-    if not measured.has(row.material) and names.add(row.material, rows.line) is some(earlier) {
-      fail Unusable.look_alike(rows.line, row.material, earlier)
-    }
-
-    if temperature is some(set)
-        and not has_sweep(measured, row.material, set)
-        and set_points.add(row.material, set, rows.line) is some(earlier) {
-      fail Unusable.too_close(rows.line, label(row.material, set), earlier)
-    }
-
-    if not add_point(edit measured, row.material, temperature, row.strain_ppm, modulus, rows.line) {
-      fail Unusable.repeated(rows.line, label(row.material, temperature), row.strain_ppm)
-    }
-  }
-
-  measured
-}
-
-// CSV allows such a cell, but two ditto marks would make one of all the rows between them.
-fn check_one_line(cells: [Text], line: Int) {
-  if cells.any(cell => cell.has('\n') or cell.has('\r')) { fail Unusable.spans_lines(line) }
-}
-
-spec fn is_one_line(cells: [Text]) -> Bool {
-  every cell in cells { not cell.has('\n') and not cell.has('\r') }
-}
-
-fn has_sweep(measured: SweepsByMaterial, material: Str, temperature: Celsius?) -> Bool {
-  measured.get(material) is some(sweeps) and sweeps.has(temperature)
-}
-
-// Returns false if that sweep already has a point at that strain.
-fn add_point(
-  edit measured: SweepsByMaterial,
-  material: Str,
-  temperature: Celsius?,
-  strain: Strain,
-  modulus: Modulus,
-  line: Int,
-) -> Bool {
-  claim result == (modulus_at(old measured, material, temperature, strain) is none)
-  claim if result {
-    every m: Text, t: Celsius?, s: Strain {
-      modulus_at(measured, m, t, s)
-        == if m == material and t == temperature and s == strain {
-          modulus
-        } else {
-          modulus_at(old measured, m, t, s)
-        }
-    }
-  }
-
-  claim every m: Text, t: Celsius? {
-    has_sweep(measured, m, t)
-      == (has_sweep(old measured, m, t) or (m == material and t == temperature))
-  }
-
-  edit sweeps = measured.get_or_insert(material, SweepsByTemperature())
-  edit sweep = sweeps.get_or_insert(temperature, Sweep { first_line: line, points: Points() })
-  sweep.points.put(strain, modulus) is none
-}
-
-spec fn modulus_at(
-  measured: SweepsByMaterial,
-  material: Str,
-  temperature: Celsius?,
-  strain: Strain,
-) -> Modulus? {
-  sweeps = try measured.get(material)
-  (try sweeps.get(temperature)).points.get(strain)
-}
-
-// A Row can't tell a blank cell from a missing column. This trims the names as csv does.
-fn has_temperature_column(names: [Text]) -> Bool {
-  columns = names.map(name => name.trim_chars(blank))
-  for column in columns {
-    // If a look-alike were ignored, the sweeps at all its temperatures would be merged.
-    if column != "temperature_c" and spelling.are_alike(column, "temperature_c") {
-      fail Unusable.look_alike_column(column)
-    }
-  }
-
-  columns.has("temperature_c")
-}
-
-const blank = ascii_set(" \t")
-
-fn Row.temperature(self) -> Celsius? { read_celsius(try @temperature_c) }
-
-spec fn has_point(measured: SweepsByMaterial, row: Row) -> Bool {
-  modulus_at(measured, row.material, row.temperature(), row.strain_ppm) is some(modulus)
-    and Modulus.read(row.storage_modulus_pa) == modulus
-}
-
-spec fn was_read(material: Str, temperature: Celsius?, strain: Int) -> Bool {
-  any csv.Reader.decode<Row>(_, _) returned row {
-    row.material == material and row.temperature() == temperature and row.strain_ppm == strain
-  }
-}
 
 // Such as "gel at 25 C", or just "gel".
 pub fn label(material: Str, temperature: Celsius?) -> Text {

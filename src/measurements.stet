@@ -1,6 +1,7 @@
 // The lab's file of amplitude sweeps, and the regions that it gave when it was last read.
 import cli
 import io
+import ./analysis
 import ./materials { Regions }
 import ./region { Tolerance }
 
@@ -20,7 +21,7 @@ pub fn Measurements.read(file: cli.File, tolerance: Tolerance) -> Measurements {
       and result.tolerance == tolerance
       and last io.read_text(path, _) returned contents
       and path == file.path()
-      and last materials.read_regions(contents, tolerance) returned regions
+      and last analysis.read_regions(contents, tolerance) returned regions
       and identical(result.regions, regions)
   }
 
@@ -32,7 +33,7 @@ pub fn Measurements.read(file: cli.File, tolerance: Tolerance) -> Measurements {
   }
 
   claim if fails {
-    io.stat failed _ or io.read_text failed _ or materials.read_regions failed _
+    io.stat failed _ or io.read_text failed _ or analysis.read_regions failed _
   }
 
   // This comes first, since a named pipe may be removed as soon as it has been written.
@@ -40,7 +41,7 @@ pub fn Measurements.read(file: cli.File, tolerance: Tolerance) -> Measurements {
   is_stream = stat is some(found) and found.kind is :pipe | :socket | :char_device
 
   text = io.read_text(file.path()) catch e { fail Unreadable { message: e.unquoted() } }
-  regions = materials.read_regions(text, tolerance) catch e {
+  regions = analysis.read_regions(text, tolerance) catch e {
     fail Unreadable { message: "{file.text()}: {e}" }
   }
 

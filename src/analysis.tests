@@ -1,4 +1,8 @@
+// These go from a CSV's text to its listing, so they cover src/sweeps_csv.stet too.
+import unicode
+import ./materials { Material }
 import ./region_listing { describe, describe_at }
+import ./sweeps_csv { Unusable }
 
 const header = "material,strain_ppm,storage_modulus_pa\n"
 
