@@ -1,9 +1,8 @@
 // Works out each material's linear regions from its amplitude sweeps.
-import csv
 import ./materials { Regions, label }
 import ./profile { Profile }
 import ./region { Region, Tolerance }
-import ./sweeps_csv { Row, SweepsByMaterial, SweepsByTemperature, read_sweeps, row_options }
+import ./sweeps_csv { SweepsByMaterial, SweepsByTemperature, read_sweeps }
 import ./temperature { Celsius }
 
 // Why a sweep whose rows are all good can't be used. A `sweep_label` names it as `label` does.
@@ -39,10 +38,6 @@ pub fn read_regions(text: Str, tolerance: Tolerance) -> Regions {
   }
 
   measured = read_sweeps(text)
-
-  // Decoding a row checks the header. If there was no row, this checks it in the same way.
-  if measured.is_empty() { _ = csv.decode<Row>(text, ',', row_options) }
-
   var regions = Regions()
   for material, sweeps in measured { regions[material] = profile_of(material, sweeps, tolerance) }
   if first_lone_row(measured) is some((line, lone)) { fail BadSweep.one_point(line, lone) }

@@ -15,16 +15,11 @@ pub type SweepsByTemperature = Map<Celsius?, Sweep>
 pub type SweepsByMaterial = Map<Text, SweepsByTemperature>
 
 // Decimals are read as text, since instruments write 1.2e3, which csv doesn't take for one.
-pub data Row {
-  material: Material,
-  temperature_c: Text?,
-  strain_ppm: Strain,
-  storage_modulus_pa: Text,
-}
+data Row { material: Material, temperature_c: Text?, strain_ppm: Strain, storage_modulus_pa: Text }
 
-pub Row is csv.Csv
+Row is csv.Csv
 
-pub const row_options = csv.RecordOptions { trim_cells: true, allow_missing: ["temperature_c"] }
+const row_options = csv.RecordOptions { trim_cells: true, allow_missing: ["temperature_c"] }
 
 // A `sweep_label` names a sweep as `label` does.
 pub type Unusable =
@@ -57,6 +52,52 @@ pub Unusable is Shown {
 }
 
 pub fn read_sweeps(text: Str) -> SweepsByMaterial {
+  claim if succeeds {
+    last read_rows(text) returned measured and identical(result, measured)
+  }
+
+  // No row is hidden in a cell of the header.
+  claim if succeeds {
+    csv.named_reader(text, ',') returns header and is_one_line(header.names)
+  }
+
+  check_header(text)
+  read_rows(text)
+}
+
+fn check_header(text: Str) {
+  var rows = csv.named_reader(text, ',')
+  check_one_line(rows.names, rows.line)
+  for column in columns(rows.names) {
+    // If a look-alike were ignored, the sweeps at all its temperatures would be merged.
+    if column != "temperature_c" and spelling.are_alike(column, "temperature_c") {
+      fail Unusable.look_alike_column(column)
+    }
+  }
+
+  // csv refuses a missing or doubled column as it decodes the first row. If there's none, decoding
+  // the whole text gets the same refusal.
+  if not rows.next() { _ = csv.decode<Row>(text, ',', row_options) }
+}
+
+// A Row can't tell a blank cell from a missing column.
+fn has_temperature_column(names: [Text]) -> Bool { columns(names).has("temperature_c") }
+
+// Trims the header's names as csv does.
+fn columns(names: [Text]) -> List<Str> { names.map(name => name.trim_chars(blank)) }
+
+const blank = ascii_set(" \t")
+
+// CSV allows such a cell, but two ditto marks would make one of all the rows between them.
+fn check_one_line(cells: [Text], line: Int) {
+  if cells.any(cell => cell.has('\n') or cell.has('\r')) { fail Unusable.spans_lines(line) }
+}
+
+spec fn is_one_line(cells: [Text]) -> Bool {
+  every cell in cells { not cell.has('\n') and not cell.has('\r') }
+}
+
+fn read_rows(text: Str) -> SweepsByMaterial {
   // Each row that's read is a point in the sweep of its own material and temperature.
   claim if succeeds {
     every csv.Reader.decode<Row>(_, _) returned row { has_point(result, row) }
@@ -86,15 +127,10 @@ pub fn read_sweeps(text: Str) -> SweepsByMaterial {
       and csv.Reader.decode<Row>.calls.size == csv.Reader.next.calls.size - 2
   }
 
-  // Nor is one hidden in a cell of the header or of another row.
-  claim if succeeds {
-    last csv.named_reader returned header and is_one_line(header.names)
-  }
-
+  // Nor is one hidden in another row's cell.
   claim before csv.Reader.decode<Row>(reader, _) { is_one_line(reader.row) }
 
   var measured = SweepsByMaterial(), rows = csv.named_reader(text, ',')
-  check_one_line(rows.names, rows.line)
   var names = Names(), set_points = SetPoints()
   has_column = has_temperature_column(rows.names)
   while rows.next() {
@@ -132,15 +168,6 @@ pub fn read_sweeps(text: Str) -> SweepsByMaterial {
   }
 
   measured
-}
-
-// CSV allows such a cell, but two ditto marks would make one of all the rows between them.
-fn check_one_line(cells: [Text], line: Int) {
-  if cells.any(cell => cell.has('\n') or cell.has('\r')) { fail Unusable.spans_lines(line) }
-}
-
-spec fn is_one_line(cells: [Text]) -> Bool {
-  every cell in cells { not cell.has('\n') and not cell.has('\r') }
 }
 
 fn has_sweep(measured: SweepsByMaterial, material: Str, temperature: Celsius?) -> Bool {
@@ -187,21 +214,6 @@ spec fn modulus_at(
   sweeps = try measured.get(material)
   (try sweeps.get(temperature)).points.get(strain)
 }
-
-// A Row can't tell a blank cell from a missing column. This trims the names as csv does.
-fn has_temperature_column(names: [Text]) -> Bool {
-  columns = names.map(name => name.trim_chars(blank))
-  for column in columns {
-    // If a look-alike were ignored, the sweeps at all its temperatures would be merged.
-    if column != "temperature_c" and spelling.are_alike(column, "temperature_c") {
-      fail Unusable.look_alike_column(column)
-    }
-  }
-
-  columns.has("temperature_c")
-}
-
-const blank = ascii_set(" \t")
 
 fn Row.temperature(self) -> Celsius? { read_celsius(try @temperature_c) }
 
