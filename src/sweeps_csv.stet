@@ -21,6 +21,19 @@ Row is csv.Csv
 
 const row_options = csv.RecordOptions { trim_cells: true, allow_missing: ["temperature_c"] }
 
+fn Row.temperature(self) -> Celsius? { read_celsius(try @temperature_c) }
+
+// A row whose cells have all been read.
+data Point {
+  line: Int,
+  material: Material,
+  temperature: Celsius?,
+  strain: Strain,
+  modulus: Modulus,
+}
+
+fn Point.sweep_label(self) -> Text { label(@material, @temperature) }
+
 // A `sweep_label` names a sweep as `label` does.
 pub type Unusable =
   | spans_lines(line: Int)
@@ -114,9 +127,11 @@ fn read_rows(text: Str) -> SweepsByMaterial {
 
   // A sweep that holds at every temperature is never mixed in with those that have one.
   claim if succeeds {
-    last has_temperature_column returned has_column
+    last has_temperature_column returned has_temperatures
       and every material: Text, temperature: Celsius? {
-        if has_sweep(result, material, temperature) { (temperature is not none) == has_column }
+        if has_sweep(result, material, temperature) {
+          (temperature is not none) == has_temperatures
+        }
       }
   }
 
@@ -131,8 +146,8 @@ fn read_rows(text: Str) -> SweepsByMaterial {
   claim before csv.Reader.decode<Row>(reader, _) { is_one_line(reader.row) }
 
   var measured = SweepsByMaterial(), rows = csv.named_reader(text, ',')
-  var names = Names(), set_points = SetPoints()
-  has_column = has_temperature_column(rows.names)
+  var near_misses = NearMisses { names: Names(), set_points: SetPoints() }
+  has_temperatures = has_temperature_column(rows.names)
   while rows.next() {
     invariant every csv.Reader.decode<Row>(_, _) returned row { has_point(measured, row) }
     invariant every material: Text, temperature: Celsius?, strain: Strain {
@@ -142,53 +157,61 @@ fn read_rows(text: Str) -> SweepsByMaterial {
     }
 
     invariant every material: Text, temperature: Celsius? {
-      if has_sweep(measured, material, temperature) { (temperature is not none) == has_column }
+      if has_sweep(measured, material, temperature) {
+        (temperature is not none) == has_temperatures
+      }
     }
 
-    check_one_line(rows.row, rows.line)
-    row = rows.decode<Row>(row_options)
-    modulus = Modulus.read(row.storage_modulus_pa) else fail Unusable.bad_modulus(rows.line)
-    temperature = row.temperature()
-    if (temperature is not none) != has_column { fail Unusable.bad_temperature(rows.line) }
-
-    // A row that went to a look-alike would be missed by its material, and might widen its region.
-    if not measured.has(row.material) and names.add(row.material, rows.line) is some(earlier) {
-      fail Unusable.look_alike(rows.line, row.material, earlier)
-    }
-
-    if temperature is some(set)
-        and not has_sweep(measured, row.material, set)
-        and set_points.add(row.material, set, rows.line) is some(earlier) {
-      fail Unusable.too_close(rows.line, label(row.material, set), earlier)
-    }
-
-    if not add_point(edit measured, row.material, temperature, row.strain_ppm, modulus, rows.line) {
-      fail Unusable.repeated(rows.line, label(row.material, temperature), row.strain_ppm)
+    point = read_point(rows, has_temperatures)
+    near_misses.check(point, measured)
+    if not add_point(edit measured, point) {
+      fail Unusable.repeated(point.line, point.sweep_label(), point.strain)
     }
   }
 
   measured
 }
 
+// Refuses a row that's bad in itself, whatever the others are.
+fn read_point(rows: csv.Reader, has_temperatures: Bool) -> Point {
+  check_one_line(rows.row, rows.line)
+  row = rows.decode<Row>(row_options)
+  modulus = Modulus.read(row.storage_modulus_pa) else fail Unusable.bad_modulus(rows.line)
+  temperature = row.temperature()
+  if (temperature is not none) != has_temperatures { fail Unusable.bad_temperature(rows.line) }
+  Point { line: rows.line, material: row.material, temperature, strain: row.strain_ppm, modulus }
+}
+
+// The names and temperatures so far, which a new sweep's must be told apart from.
+type NearMisses { names: Names, set_points: SetPoints }
+
+// Refuses a point that would start a sweep of its own, though it's probably of an earlier one. That
+// sweep would miss it, and its region might come out too wide.
+fn NearMisses.check(edit self, point: Point, measured: SweepsByMaterial) {
+  if not measured.has(point.material) and @names.add(point.material, point.line) is some(earlier) {
+    fail Unusable.look_alike(point.line, point.material, earlier)
+  }
+
+  if point.temperature is some(set)
+      and not has_sweep(measured, point.material, set)
+      and @set_points.add(point.material, set, point.line) is some(earlier) {
+    fail Unusable.too_close(point.line, point.sweep_label(), earlier)
+  }
+}
+
 fn has_sweep(measured: SweepsByMaterial, material: Str, temperature: Celsius?) -> Bool {
   measured.get(material) is some(sweeps) and sweeps.has(temperature)
 }
 
-// Returns false if that sweep already has a point at that strain.
-fn add_point(
-  edit measured: SweepsByMaterial,
-  material: Str,
-  temperature: Celsius?,
-  strain: Strain,
-  modulus: Modulus,
-  line: Int,
-) -> Bool {
-  claim result == (modulus_at(old measured, material, temperature, strain) is none)
+// Returns false if its sweep already has a point at that strain.
+fn add_point(edit measured: SweepsByMaterial, point: Point) -> Bool {
+  claim result
+    == (modulus_at(old measured, point.material, point.temperature, point.strain) is none)
   claim if result {
     every m: Text, t: Celsius?, s: Strain {
       modulus_at(measured, m, t, s)
-        == if m == material and t == temperature and s == strain {
-          modulus
+        == if m == point.material and t == point.temperature and s == point.strain {
+          point.modulus
         } else {
           modulus_at(old measured, m, t, s)
         }
@@ -197,12 +220,13 @@ fn add_point(
 
   claim every m: Text, t: Celsius? {
     has_sweep(measured, m, t)
-      == (has_sweep(old measured, m, t) or (m == material and t == temperature))
+      == (has_sweep(old measured, m, t) or (m == point.material and t == point.temperature))
   }
 
-  edit sweeps = measured.get_or_insert(material, SweepsByTemperature())
-  edit sweep = sweeps.get_or_insert(temperature, Sweep { first_line: line, points: Points() })
-  sweep.points.put(strain, modulus) is none
+  edit sweeps = measured.get_or_insert(point.material, SweepsByTemperature())
+  edit sweep =
+    sweeps.get_or_insert(point.temperature, Sweep { first_line: point.line, points: Points() })
+  sweep.points.put(point.strain, point.modulus) is none
 }
 
 spec fn modulus_at(
@@ -214,8 +238,6 @@ spec fn modulus_at(
   sweeps = try measured.get(material)
   (try sweeps.get(temperature)).points.get(strain)
 }
-
-fn Row.temperature(self) -> Celsius? { read_celsius(try @temperature_c) }
 
 spec fn has_point(measured: SweepsByMaterial, row: Row) -> Bool {
   modulus_at(measured, row.material, row.temperature(), row.strain_ppm) is some(modulus)
