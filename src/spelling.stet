@@ -27,8 +27,9 @@ pub fn Names.add(edit self, text: Str, line: Int) -> LookAlike? {
 
 // Whether `Names` would take one of these for the other.
 pub fn are_alike(name: Str, other: Str) -> Bool {
-  (first, second) = (appearance(name), appearance(other))
-  caseless(first) == caseless(second) and not has_other_i(first, second)
+  var names = Names()
+  _ = names.add(name, line: 1)
+  names.add(other, line: 2) is not none
 }
 
 // Two names with one appearance differ only by invisible characters, or in how a letter or a space
