@@ -1,7 +1,8 @@
 // Changes a protocol, and finds the frequency sweeps that the change leaves outside their regions.
 import ./materials { Regions, depend_on_temperature }
-import ./protocol { Protocol, is_accepted, temperature_before, skip_sweep, with_step, without_step }
-import ./protocol_file { RejectedStep }
+import ./protocol {
+  Protocol, RejectedStep, is_accepted, temperature_before, skip_sweep, with_step, without_step,
+}
 import ./step { Step }
 
 pub type Change =

@@ -1,7 +1,8 @@
-// A protocol's steps. A step's number is its position, counting from 1, so none is stored here.
+// A protocol's steps, and which of them are rejected. A step's number is its position, counting
+// from 1, so none is stored here.
 import json { Json }
 import ./materials { Regions }
-import ./step { Step, is_meaningful }
+import ./step { Rejection, Step, is_meaningful }
 import ./temperature { Celsius }
 
 pub data Protocol { steps: List<Step> = [] }
@@ -20,6 +21,12 @@ pub NoSuchPosition is Shown {
       "{@number} isn't a step number from 1 to {@last}"
     }
   }
+}
+
+pub data RejectedStep { number: Int, rejection: Rejection }
+
+pub RejectedStep is Shown {
+  fn text(self) -> Text { "step {@number}: {@rejection}" }
 }
 
 fn index_of(number: Int, last: Int) -> Int {
@@ -75,6 +82,25 @@ pub fn Protocol.temperature_at(self, number: Int) -> Celsius? {
   }
 
   none
+}
+
+pub spec fn are_accepted(protocol: Protocol, regions: Regions) -> Bool {
+  every i in 0..protocol.steps.size { is_accepted(protocol.steps, i, regions) }
+}
+
+// Returns the steps that keep this protocol from being saved.
+pub fn rejected_steps(protocol: Protocol, regions: Regions) -> List<RejectedStep> {
+  claim result.is_empty() == are_accepted(protocol, regions)
+
+  temperatures = protocol.temperatures()
+  var rejected = List<RejectedStep>()
+  for index, step in protocol.steps {
+    if step.rejection(regions, temperatures[index]) is some(rejection) {
+      rejected.push(RejectedStep { number: index + 1, rejection })
+    }
+  }
+
+  rejected
 }
 
 pub fn Protocol.get(self, number: Int) -> Step { @steps[index_of(number, @steps.size)] }

@@ -3,9 +3,8 @@ import file_changes { Snapshot }
 import io
 import json { Json }
 import ./materials { Regions }
-import ./protocol { Numbered, Protocol, is_accepted, is_numbering }
+import ./protocol { Numbered, Protocol, RejectedStep, are_accepted, is_numbering, rejected_steps }
 import ./region { Tolerance }
-import ./step { Rejection }
 
 // Earlier versions didn't record the tolerance.
 data Contents { tolerance_percent: Tolerance?, steps: List<Numbered> }
@@ -21,12 +20,6 @@ pub data Misnumbered { expected: Int, found: Int }
 
 pub Misnumbered is Shown {
   fn text(self) -> Text { "step {@expected} is numbered {@found}" }
-}
-
-pub data RejectedStep { number: Int, rejection: Rejection }
-
-pub RejectedStep is Shown {
-  fn text(self) -> Text { "step {@number}: {@rejection}" }
 }
 
 // The file had just these steps, numbered 1 to n, when this program last read or wrote it. A file
@@ -121,23 +114,4 @@ pub fn ProtocolFile.save(
   replaced = if overwrites { file_changes.snapshot(@path) } else { @seen }
   replaced.replace_if_unchanged(@path, text)
   @seen = Snapshot { bytes: text.into_bytes() }
-}
-
-spec fn are_accepted(protocol: Protocol, regions: Regions) -> Bool {
-  every i in 0..protocol.steps.size { is_accepted(protocol.steps, i, regions) }
-}
-
-// Returns the steps that keep this protocol from being saved.
-pub fn rejected_steps(protocol: Protocol, regions: Regions) -> List<RejectedStep> {
-  claim result.is_empty() == are_accepted(protocol, regions)
-
-  temperatures = protocol.temperatures()
-  var rejected = List<RejectedStep>()
-  for index, step in protocol.steps {
-    if step.rejection(regions, temperatures[index]) is some(rejection) {
-      rejected.push(RejectedStep { number: index + 1, rejection })
-    }
-  }
-
-  rejected
 }

@@ -5,8 +5,10 @@ import ./command { Command }
 import ./drafting { draft_step }
 import ./form
 import ./measurements { Measurements, Unreadable }
-import ./protocol { Protocol, is_accepted, temperature_before, with_step, without_step }
-import ./protocol_file { ProtocolFile, RejectedStep, rejected_steps }
+import ./protocol {
+  Protocol, RejectedStep, is_accepted, rejected_steps, temperature_before, with_step, without_step,
+}
+import ./protocol_file { ProtocolFile }
 import ./region { percentage }
 import ./region_listing
 import ./step { Kind, Step }
