@@ -5,15 +5,21 @@ import ./protocol {
 }
 import ./step { Step }
 
+// What one of the four commands that change the steps does, once any step has come back from the
+// editor.
 pub type Change =
   | insert(number: Int, step: Step)
-  | replace(number: Int, step: Step)
+  | edit_step(number: Int, step: Step)
   | move(source: Int, target: Int)
   | delete(number: Int)
 
 // Returns the steps that were accepted before the change and aren't after it, by their new numbers.
 // A step that comes with the change isn't judged here, since it was as a draft.
-pub fn Change.apply(self, edit protocol: Protocol, regions: Regions) -> List<RejectedStep> {
+pub fn Change.apply_and_judge(
+  self,
+  edit protocol: Protocol,
+  regions: Regions,
+) -> List<RejectedStep> {
   spec steps = old protocol.steps
 
   claim succeeds == @fits(steps.size)
@@ -44,12 +50,12 @@ pub fn Change.apply(self, edit protocol: Protocol, regions: Regions) -> List<Rej
 
   // This spares most changes a pass over the whole protocol.
   if not (@may_change_temperatures(protocol) and depend_on_temperature(regions)) {
-    @make(edit protocol)
+    @update_steps(edit protocol)
     prove every i in 0..protocol.steps.size { not @upsets(i, steps, protocol.steps, regions) } by {
       if depend_on_temperature(regions) {
         match self {
           :insert(number, _) => skip_sweep(protocol.steps, number, steps)
-          :replace(number, _) => {
+          :edit_step(number, _) => {
             skip_sweep(steps, number, without_step(steps, number))
             skip_sweep(protocol.steps, number, without_step(steps, number))
           }
@@ -63,7 +69,7 @@ pub fn Change.apply(self, edit protocol: Protocol, regions: Regions) -> List<Rej
   }
 
   before = protocol.temperatures()
-  @make(edit protocol)
+  @update_steps(edit protocol)
   after = protocol.temperatures()
 
   prove every i in 0..protocol.steps.size {
@@ -95,7 +101,7 @@ pub fn Change.apply(self, edit protocol: Protocol, regions: Regions) -> List<Rej
 pub spec fn Change.fits(self, last: Int) -> Bool {
   match self {
     :insert(number, _) => 1 <= number <= last + 1
-    :replace(number, _) | :delete(number) => 1 <= number <= last
+    :edit_step(number, _) | :delete(number) => 1 <= number <= last
     :move(source, target) => 1 <= source <= last and 1 <= target <= last
   }
 }
@@ -104,7 +110,7 @@ pub spec fn Change.outcome(self, was: [Step]) -> [Step] {
   if not @fits(was.size) { return was }
   match self {
     :insert(number, step) => with_step(was, number, step)
-    :replace(number, step) => was[..number - 1] + [step] + was[number..]
+    :edit_step(number, step) => was[..number - 1] + [step] + was[number..]
     :move(source, target) => with_step(without_step(was, source), target, was[source - 1])
     :delete(number) => without_step(was, number)
   }
@@ -118,10 +124,10 @@ pub spec fn Change.upsets(self, index: Int, was: [Step], now: [Step], regions: R
     and not is_accepted(now, index, regions)
 }
 
-fn Change.make(self, edit protocol: Protocol) {
+fn Change.update_steps(self, edit protocol: Protocol) {
   match self {
     :insert(number, step) => protocol.insert(number, step)
-    :replace(number, step) => protocol.replace(number, step)
+    :edit_step(number, step) => protocol.replace(number, step)
     :move(source, target) => protocol.move(source, target)
     :delete(number) => protocol.delete(number)
   }
@@ -130,7 +136,7 @@ fn Change.make(self, edit protocol: Protocol) {
 fn Change.may_change_temperatures(self, protocol: Protocol) -> Bool {
   match self {
     :insert(_, step) => step is :conditioning(_)
-    :replace(number, step) => step is :conditioning(_) or protocol.get(number) is :conditioning(_)
+    :edit_step(number, step) => step is :conditioning(_) or protocol.get(number) is :conditioning(_)
     :move(_, _) => true
     :delete(number) => protocol.get(number) is :conditioning(_)
   }
@@ -147,7 +153,7 @@ fn Change.origin(self, index: Int) -> Int? {
     } else {
       index
     }
-    :replace(replaced, _) => if number == replaced { none } else { index }
+    :edit_step(edited, _) => if number == edited { none } else { index }
     :move(source, target) => {
       if number == target { return source - 1 }
       if source <= number < target { return index + 1 }

@@ -5,7 +5,8 @@ fn gel(strain: Int) -> Step { samples.frequency("gel", strain) }
 
 fn upset_by(change: Change, take steps: List<Step>) -> List<Int> {
   var protocol = Protocol { steps }
-  change.apply(edit protocol, samples.regions_by_temperature()).map(rejected => rejected.number)
+  change.apply_and_judge(edit protocol, samples.regions_by_temperature())
+    .map(rejected => rejected.number)
 }
 
 test "each kind of change reports the sweeps that it upsets, in order, by their new numbers" {
@@ -18,7 +19,7 @@ test "each kind of change reports the sweeps that it upsets, in order, by their 
     gel(5000),
   ]
   expect upset_by(:insert(2, conditioning_at(80)), steps) == [3, 5]
-  expect upset_by(:replace(1, conditioning_at(80)), steps) == [2, 4]
+  expect upset_by(:edit_step(1, conditioning_at(80)), steps) == [2, 4]
   expect upset_by(:delete(1), steps) == [1, 2, 3]
   expect upset_by(:move(1, 3), steps) == [1, 2]
   expect upset_by(:move(5, 2), steps) == [4]

@@ -7,7 +7,7 @@ pub type Command =
   | regions
   | regions_at(Celsius)
   | insert(number: Int?, kind: Kind)
-  | change(Int)
+  | edit_step(Int)  // `edit` is a reserved word.
   | move(source: Int, target: Int)
   | delete(Int)
   | save(overwrites: Bool)
@@ -42,7 +42,7 @@ pub fn parse(line: Str) -> Command? {
     ["regions", "at", word] => :regions_at(read_celsius(word) else fail NotUnderstood {})
     ["insert", kind] => :insert(none, step_kind(kind))
     ["insert", number, kind] => :insert(step_number(number), step_kind(kind))
-    ["edit", number] => :change(step_number(number))
+    ["edit", number] => :edit_step(step_number(number))
     ["move", source, target] => :move(step_number(source), step_number(target))
     ["delete", number] => :delete(step_number(number))
     ["save"] => :save(false)

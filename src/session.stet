@@ -116,7 +116,7 @@ pub fn Session.run(edit self, typed: Command) -> Next {
       :insert(asked, new_kind) => number == (asked else (steps.size + 1))
         and kind == new_kind
         and settings == form.blank(kind)
-      :change(asked) => number == asked
+      :edit_step(asked) => number == asked
         and kind == steps[number - 1].kind()
         and settings == form.filled(steps[number - 1])
       else => false
@@ -175,11 +175,12 @@ pub fn Session.run(edit self, typed: Command) -> Next {
     :regions_at(temperature) =>
       print_lines(region_listing.describe_at(@measurements.regions, temperature))
     :insert(number, kind) => @insert(number else (@protocol.steps.size + 1), kind)
-    :change(number) => @change(number)
-    :move(source, target) => @apply(:move(source, target), "Step {source} is now step {target}.")
+    :edit_step(number) => @edit_step(number)
+    :move(source, target) =>
+      @carry_out(:move(source, target), "Step {source} is now step {target}.")
     :delete(number) => {
       summary = @protocol.get(number).summary()
-      @apply(:delete(number), "Deleted step {number}: {summary}")
+      @carry_out(:delete(number), "Deleted step {number}: {summary}")
     }
     :save(overwrites) => @save(overwrites)
     :quit(discards) => {
@@ -195,18 +196,18 @@ pub fn Session.run(edit self, typed: Command) -> Next {
 spec fn is_in_range(typed: Command, last: Int) -> Bool {
   match typed {
     :insert(number, _) => 1 <= (number else 1) <= last + 1
-    :change(number) | :delete(number) => 1 <= number <= last
+    :edit_step(number) | :delete(number) => 1 <= number <= last
     :move(source, target) => 1 <= source <= last and 1 <= target <= last
     :list | :regions | :regions_at(_) | :save(_) | :quit(_) | :help => true
   }
 }
 
-// A step that's inserted or changed is the one that came back from the editor.
+// A step that's inserted or edited is the one that came back from the editor.
 spec fn is_carried_out(typed: Command, was: [Step], now: [Step]) -> Bool {
   is_in_range(typed, was.size) and match typed {
     :insert(number, _) => last draft_step returned some(step)
       and now == with_step(was, number else (was.size + 1), step)
-    :change(number) =>
+    :edit_step(number) =>
       last draft_step returned some(step) and now == was[..number - 1] + [step] + was[number..]
     :move(source, target) => now == with_step(without_step(was, source), target, was[source - 1])
     :delete(number) => now == without_step(was, number)
@@ -255,16 +256,17 @@ fn Session.draft(self, number: Int, kind: Kind, settings: Str) -> Step? {
 fn Session.insert(edit self, number: Int, kind: Kind) {
   @protocol.check_insertion(number)
   step = @draft(number, kind, form.blank(kind)) else return print(unchanged)
-  @apply(:insert(number, step), "Inserted step {number}: {step.summary()}")
+  @carry_out(:insert(number, step), "Inserted step {number}: {step.summary()}")
 }
 
-fn Session.change(edit self, number: Int) {
+fn Session.edit_step(edit self, number: Int) {
   current = @protocol.get(number)
   step = @draft(number, current.kind(), form.filled(current)) else return print(unchanged)
-  @apply(:replace(number, step), "Changed step {number}: {step.summary()}")
+  @carry_out(:edit_step(number, step), "Changed step {number}: {step.summary()}")
 }
 
-fn Session.apply(edit self, change: Change, confirmation: Str) {
+// Makes the change, confirms it, and warns of each sweep that it upsets.
+fn Session.carry_out(edit self, change: Change, confirmation: Str) {
   spec steps = old @protocol.steps
   claim succeeds == change.fits(steps.size)
   claim @protocol.steps == change.outcome(steps)
@@ -274,7 +276,7 @@ fn Session.apply(edit self, change: Change, confirmation: Str) {
     }
   }
 
-  rejected = change.apply(edit @protocol, @measurements.regions)
+  rejected = change.apply_and_judge(edit @protocol, @measurements.regions)
   print(confirmation)
   for index, step in rejected {
     invariant every earlier in rejected[..index] { was_warned(earlier.number) }

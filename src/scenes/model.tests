@@ -24,7 +24,7 @@ table Measured | last_row: Str   | high: Int? {
 
 type Action =
   | insert(Position, Strain)
-  | change(Position, Strain)
+  | edit_step(Position, Strain)
   | move(Position, Position)
   | delete(Position)
   | save(overwrites: Bool)
@@ -69,7 +69,7 @@ fn Model.apply(edit self, action: Action) -> Text {
       @steps.insert(number - 1, strain.ppm)
       typed
     }
-    :change(number, strain) => {
+    :edit_step(number, strain) => {
       typed = "edit {number}\n"
       if not @has_step(number) { return typed }
       if not @draft(strain) { return typed + "n\n" }
