@@ -5,4 +5,4 @@ limits src/main.stet
   may edit $1, $TMPDIR, /tmp
   may read $2
   may run anything  // The technician chooses the editor, by VISUAL or EDITOR.
-  only src/technician may use programs
+  only src/technician/editor may use programs

@@ -3,7 +3,8 @@ import ./form
 import ./materials { Regions }
 import ./region_listing
 import ./step { Kind, Step, is_meaningful }
-import ./technician
+import ./technician/editor
+import ./technician/question
 import ./temperature { Celsius }
 
 // This starts the comments that the program adds. They're written afresh for each attempt.
@@ -33,32 +34,32 @@ pub fn draft_step(
 
   // The step is the one in the last draft.
   claim if succeeds and result is some(step) {
-    last technician.edit_text returned draft and form.parse(kind, draft) == step
+    last editor.edit_text returned draft and form.parse(kind, draft) == step
   }
 
   // A step is given up only by the technician, who left the first draft alone, emptied a draft, or
   // said no when asked about the last one.
   claim if succeeds and result is none {
-    last technician.edit_text returned draft
+    last editor.edit_text returned draft
       and ((drafts() == 1 and form.setting_lines(draft) == form.setting_lines(settings))
         or form.setting_lines(draft).is_empty()
-        or (questions() == drafts() and last technician.wants_to_edit_again returned false))
+        or (questions() == drafts() and last question.wants_to_edit_again returned false))
   }
 
   // They're asked once about a draft, and never about a valid one.
-  claim before technician.wants_to_edit_again {
+  claim before question.wants_to_edit_again {
     questions() == drafts() - 1
-      and last technician.edit_text returned draft
+      and last editor.edit_text returned draft
       and not (form.parse(kind, draft) returns step and is_meaningful(step, regions, temperature))
   }
 
   // The editor is opened again only after a yes.
-  claim before technician.edit_text(_) {
-    questions() == drafts() and (drafts() == 0 or last technician.wants_to_edit_again returned true)
+  claim before editor.edit_text(_) {
+    questions() == drafts() and (drafts() == 0 or last question.wants_to_edit_again returned true)
   }
 
   // A rejection is never a failure, which would drop the step without asking.
-  claim fails == (technician.edit_text failed _ or technician.wants_to_edit_again failed _)
+  claim fails == (editor.edit_text failed _ or question.wants_to_edit_again failed _)
 
   heading = "Step {number} ({kind.name}). To abandon this edit, delete every line."
   footer = if kind is :frequency {
@@ -67,18 +68,17 @@ pub fn draft_step(
     []
   }
 
-  var draft = technician.edit_text(notes([heading]) + settings + notes(footer))
+  var draft = editor.edit_text(notes([heading]) + settings + notes(footer))
   if form.setting_lines(draft) == form.setting_lines(settings) { return none }
 
   while not form.setting_lines(draft).is_empty() {
-    invariant last technician.edit_text returned latest and identical(latest, draft)
+    invariant last editor.edit_text returned latest and identical(latest, draft)
     invariant questions() == drafts() - 1
 
     step = accept(kind, draft, regions, temperature) catch e {
-      if not technician.wants_to_edit_again("rejected: {e}") { return none }
-      draft = technician.edit_text(
-        notes([heading, "Rejected: {e}"]) + without_notes(draft) + notes(footer)
-      )
+      if not question.wants_to_edit_again("rejected: {e}") { return none }
+      draft =
+        editor.edit_text(notes([heading, "Rejected: {e}"]) + without_notes(draft) + notes(footer))
       continue
     }
 
@@ -88,9 +88,9 @@ pub fn draft_step(
   none
 }
 
-spec fn drafts() -> Int { technician.edit_text.calls.size }
+spec fn drafts() -> Int { editor.edit_text.calls.size }
 
-spec fn questions() -> Int { technician.wants_to_edit_again.calls.size }
+spec fn questions() -> Int { question.wants_to_edit_again.calls.size }
 
 fn accept(kind: Kind, draft: Str, regions: Regions, temperature: Celsius?) -> Step {
   claim succeeds

@@ -13,7 +13,9 @@ import ./measurements { Measurements }
 import ./protocol_file { ProtocolFile }
 import ./region { Tolerance }
 import ./session { Next, Refusal, Session }
-import ./technician
+import ./technician/input
+import ./technician/output
+import ./technician/prompt
 
 // Nothing is written except by a save, which has its own claims, and for the editor.
 claim never uses files except [files.read, ProtocolFile.save, user.any_editor]
@@ -61,8 +63,7 @@ claim before ProtocolFile.save(_, _, _, _, overwrites) {
 
 // Except at a terminal, no command is run after one has failed or wasn't understood.
 claim before Session.run(_, _) {
-  technician.is_at_terminal returned true
-    or (Session.run never failed and command.parse never failed)
+  input.is_at_terminal returned true or (Session.run never failed and command.parse never failed)
 }
 
 // A save goes to the protocol that the command line names.
@@ -76,7 +77,7 @@ claim never uses Signals.catch except [sockets.ignore_signals, user.any_editor]
 claim never uses Signals.exit_with_signal except [next_line]
 
 // Input is read only by these, which leave the lines after theirs for whoever reads next.
-claim never uses Stdin except [technician.read_line, technician.read_typed_line]
+claim never uses Stdin except [input.read_line, input.read_typed_line]
 
 // Edits a rheometer test protocol. Once it has started, type help for the commands.
 data Options {
@@ -124,9 +125,9 @@ fn run_commands(edit session: Session) -> u8 {
   }
 
   // Nor if a piped line was read and wasn't carried out.
-  claim if succeeds and result == 0 and technician.is_at_terminal never returned true {
-    after technician.read_command(_) returned input {
-      if input is some(line) { run_line(_, line) returned _ }
+  claim if succeeds and result == 0 and input.is_at_terminal never returned true {
+    after prompt.read_command(_) returned entered {
+      if entered is some(line) { run_line(_, line) returned _ }
     }
   }
 
@@ -140,12 +141,12 @@ fn run_commands(edit session: Session) -> u8 {
   }
 
   // No print can end the session because a Ctrl-C has ended the output's reader.
-  claim never uses Console except [technician.print]
+  claim never uses Console except [output.print]
 
   while next_line(session) is some(line) {
     invariant identical(session.measurements.file, (old session).measurements.file)
     invariant session.measurements.tolerance == (old session).measurements.tolerance
-    invariant technician.is_at_terminal returned true
+    invariant input.is_at_terminal returned true
       or (Session.run never failed and command.parse never failed)
     invariant if Measurements.read returned _ {
       are_latest(session.measurements.regions)
@@ -156,7 +157,7 @@ fn run_commands(edit session: Session) -> u8 {
 
     next = run_line(edit session, line) catch e {
       io.print_error("error: {e}")
-      if technician.is_at_terminal() { continue }
+      if input.is_at_terminal() { continue }
 
       // A script's later commands count on this one.
       return io.report(1, "oscillate: stopped there, and any unsaved changes were discarded")
@@ -178,10 +179,10 @@ fn next_line(session: Session) -> Text? {
   claim if session.has_unsaved_changes() { Signals.exit_with_signal never called }
 
   is_unsaved = session.has_unsaved_changes()
-  line = technician.read_command(is_unsaved)
-  if line is not none or not is_unsaved or not technician.is_at_terminal() { return line }
+  line = prompt.read_command(is_unsaved)
+  if line is not none or not is_unsaved or not input.is_at_terminal() { return line }
   io.print_error("warning: {Refusal.unsaved}")
-  technician.read_command(is_unsaved)
+  prompt.read_command(is_unsaved)
 }
 
 fn main() -> u8 {
@@ -190,7 +191,5 @@ fn main() -> u8 {
     return io.report(2, "oscillate: {system.unquoted_line(e.message)}")
   }
 
-  technician.ignoring_ctrl_c(() => run_commands(edit session)) catch e {
-    io.report(1, "oscillate: {e}")
-  }
+  input.ignoring_ctrl_c(() => run_commands(edit session)) catch e { io.report(1, "oscillate: {e}") }
 }

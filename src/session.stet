@@ -12,7 +12,7 @@ import ./protocol_file { ProtocolFile }
 import ./region { percentage }
 import ./region_listing
 import ./step { Kind, Step }
-import ./technician { print }
+import ./technician/output { print }
 
 // `saved` is the protocol as it was opened or last saved, or none if a failed save left that in
 // doubt.

@@ -1,0 +1,72 @@
+// Asks the technician whether to edit a rejected step again.
+import io
+import sockets { SignalQueue }
+import ./input { is_at_terminal, read_line, read_typed_line }
+import ./output { print }
+
+const question = "Edit the step again? If not, it's dropped."
+
+// Prints the rejection, and asks. Ctrl-C, Ctrl-D and the end of the input drop the step.
+pub fn wants_to_edit_again(rejection: Str) -> Bool {
+  // No piped command is thrown away as a mistyped answer.
+  claim if succeeds and is_at_terminal never returned true {
+    every read_line returned input {
+      if input is some(line) { line.trim().lower_ascii() is "" | "y" | "yes" | "n" | "no" }
+    }
+  }
+
+  if not is_at_terminal() {
+    io.print_error(rejection)
+    return ask_pipe()
+  }
+
+  // A Ctrl-C counts from the moment that the rejection can be seen.
+  sockets.receive_signals([:int], ctrl_cs => {
+    io.print_error(rejection)
+    ask_terminal(ctrl_cs)
+  })
+}
+
+fn ask_pipe() -> Bool {
+  loop {
+    io.print_error("{question} [y/n]")
+    answer = read_line() else return false
+    match answer.trim().lower_ascii() {
+      "y" | "yes" => return true
+      "n" | "no" => return false
+      "" => {}
+      else => fail NotAnAnswer { line: answer }
+    }
+  }
+}
+
+fn ask_terminal(ctrl_cs: SignalQueue) -> Bool {
+  enter_means_yes = not (Env.get("TERM") is some(name) and name == "dumb")
+  loop {
+    show_question("{question} {if enter_means_yes { "[Y/n]" } else { "[y/n]" }}")
+    :line(answer) = read_typed_line(ctrl_cs) else return false
+    match answer.trim().lower_ascii() {
+      "y" | "yes" => return true
+      "n" | "no" => return false
+      "" if enter_means_yes => return true
+      else => {}
+    }
+  }
+}
+
+// Prints the line at the terminal, even if standard error goes elsewhere.
+fn show_question(line: Str) {
+  if Terminal.is_terminal(:output) and not Terminal.is_terminal(:error) {
+    print(line)
+  } else {
+    io.print_error(line)
+  }
+}
+
+// The piped input didn't expect the question, so its later commands count on a step that was
+// rejected.
+pub data NotAnAnswer { line: Text }
+
+pub NotAnAnswer is Shown {
+  fn text(self) -> Text { "expected y or n, but found: {@line}" }
+}
