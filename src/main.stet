@@ -77,7 +77,7 @@ claim never uses Signals.catch except [sockets.ignore_signals, user.any_editor]
 claim never uses Signals.exit_with_signal except [next_line]
 
 // Input is read only by these, which leave the lines after theirs for whoever reads next.
-claim never uses Stdin except [input.read_line, input.read_typed_line]
+claim never uses Stdin except [input.read_piped_line, input.read_terminal_line]
 
 // Edits a rheometer test protocol. Once it has started, type help for the commands.
 data Options {
@@ -126,7 +126,7 @@ fn run_commands(edit session: Session) -> u8 {
 
   // Nor if a piped line was read and wasn't carried out.
   claim if succeeds and result == 0 and input.is_at_terminal never returned true {
-    after prompt.read_command(_) returned entered {
+    after prompt.ask_for_command(_) returned entered {
       if entered is some(line) { run_line(_, line) returned _ }
     }
   }
@@ -179,10 +179,10 @@ fn next_line(session: Session) -> Text? {
   claim if session.has_unsaved_changes() { Signals.exit_with_signal never called }
 
   is_unsaved = session.has_unsaved_changes()
-  line = prompt.read_command(is_unsaved)
+  line = prompt.ask_for_command(is_unsaved)
   if line is not none or not is_unsaved or not input.is_at_terminal() { return line }
   io.print_error("warning: {Refusal.unsaved}")
-  prompt.read_command(is_unsaved)
+  prompt.ask_for_command(is_unsaved)
 }
 
 fn main() -> u8 {

@@ -6,20 +6,20 @@ import tasks
 
 pub fn is_at_terminal() -> Bool { Terminal.is_terminal(:input) }
 
-// Returns none when the input has ended. It reads nothing ahead, since the editor shares the input.
-pub fn read_line() -> Text? { (try io.read_stdin_line(system.no_limit)).utf8_lossy() }
-
 // At a terminal, Ctrl-C would end the program and lose any unsaved changes. So inside `work` it's
 // ignored, except by the prompt, the question and the editor.
 pub fn ignoring_ctrl_c<R, E>(work: fn() -> R fails E) -> R {
   if is_at_terminal() { sockets.ignore_signals([:int], work) } else { work() }
 }
 
+// Returns none when the input has ended. It reads nothing ahead, since the editor shares the input.
+pub fn read_piped_line() -> Text? { (try io.read_stdin_line(system.no_limit)).utf8_lossy() }
+
 pub type Typed = line(Text) | ctrl_c | ended
 
 // This goes byte by byte, so that Ctrl-C cancels what Ctrl-D has already sent of a line, and
 // nothing that's typed after it.
-pub fn read_typed_line(ctrl_cs: SignalQueue) -> Typed {
+pub fn read_terminal_line(ctrl_cs: SignalQueue) -> Typed {
   var line = List<u8>()
   loop {
     input = read_byte(ctrl_cs) else return :ctrl_c
@@ -55,7 +55,9 @@ fn read_byte(ctrl_cs: SignalQueue) -> Stdin.read? {
   none
 }
 
-// Keeps what was read along with a Ctrl-C, since it belongs to the next command.
+// Keeps what was read along with a Ctrl-C, since it belongs to the next command. The question may
+// read it and the prompt need it, and there are no globals. So without a port, this one byte would
+// have to be passed through the session and the drafting, and through their claims.
 port Backlog {
   put(input: Stdin.read)
   remove() -> Stdin.read?

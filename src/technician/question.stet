@@ -1,7 +1,7 @@
 // Asks the technician whether to edit a rejected step again.
 import io
 import sockets { SignalQueue }
-import ./input { is_at_terminal, read_line, read_typed_line }
+import ./input { is_at_terminal, read_piped_line, read_terminal_line }
 import ./output { print }
 
 const question = "Edit the step again? If not, it's dropped."
@@ -10,7 +10,7 @@ const question = "Edit the step again? If not, it's dropped."
 pub fn wants_to_edit_again(rejection: Str) -> Bool {
   // No piped command is thrown away as a mistyped answer.
   claim if succeeds and is_at_terminal never returned true {
-    every read_line returned input {
+    every read_piped_line returned input {
       if input is some(line) { line.trim().lower_ascii() is "" | "y" | "yes" | "n" | "no" }
     }
   }
@@ -30,7 +30,7 @@ pub fn wants_to_edit_again(rejection: Str) -> Bool {
 fn ask_pipe() -> Bool {
   loop {
     io.print_error("{question} [y/n]")
-    answer = read_line() else return false
+    answer = read_piped_line() else return false
     match answer.trim().lower_ascii() {
       "y" | "yes" => return true
       "n" | "no" => return false
@@ -44,7 +44,7 @@ fn ask_terminal(ctrl_cs: SignalQueue) -> Bool {
   enter_means_yes = not (Env.get("TERM") is some(name) and name == "dumb")
   loop {
     show_question("{question} {if enter_means_yes { "[Y/n]" } else { "[y/n]" }}")
-    :line(answer) = read_typed_line(ctrl_cs) else return false
+    :line(answer) = read_terminal_line(ctrl_cs) else return false
     match answer.trim().lower_ascii() {
       "y" | "yes" => return true
       "n" | "no" => return false
