@@ -30,13 +30,9 @@ pub fn wants_to_edit_again(rejection: Str) -> Bool {
 fn ask_pipe() -> Bool {
   loop {
     io.print_error("{question} [y/n]")
-    answer = read_piped_line() else return false
-    match answer.trim().lower_ascii() {
-      "y" | "yes" => return true
-      "n" | "no" => return false
-      "" => {}
-      else => fail NotAnAnswer { line: answer }
-    }
+    line = read_piped_line() else return false
+    if yes_or_no(line) is some(is_yes) { return is_yes }
+    if not line.trim().is_empty() { fail NotAnAnswer { line } }
   }
 }
 
@@ -44,15 +40,24 @@ fn ask_terminal(ctrl_cs: SignalQueue) -> Bool {
   enter_means_yes = not (Env.get("TERM") is some(name) and name == "dumb")
   loop {
     show_question("{question} {if enter_means_yes { "[Y/n]" } else { "[y/n]" }}")
-    :line(answer) = read_terminal_line(ctrl_cs) else return false
-    match answer.trim().lower_ascii() {
-      "y" | "yes" => return true
-      "n" | "no" => return false
-      "" if enter_means_yes => return true
-      else => {}
-    }
+    :line(line) = read_terminal_line(ctrl_cs) else return false
+    if yes_or_no(line) is some(is_yes) { return is_yes }
+    if enter_means_yes and line.trim().is_empty() { return true }
   }
 }
+
+// Returns true for a yes, false for a no, and none for any other line.
+fn yes_or_no(line: Str) -> Bool? {
+  match line.trim().lower_ascii() {
+    "y" | "yes" => true
+    "n" | "no" => false
+    else => none
+  }
+}
+
+expect yes_or_no(each("y", "Y", " yes\t", "YES")) == true
+expect yes_or_no(each("n", "N", " no\t", "No")) == false
+expect yes_or_no(each("", "ye", "nope", "y n")) is none
 
 // Prints the line at the terminal, even if standard error goes elsewhere.
 fn show_question(line: Str) {
