@@ -1,17 +1,31 @@
-// Storage moduli, which are kept exactly to 30 decimal places.
+// Storage moduli, which are kept exactly. One has too many digits for an Int, so it's cut in three:
+//
+//     1234567890123.123456 123456789012 123456789012
+//     |------coarse------| |---fine---| |--finest--|
 import decimal
 
-const places = 30
+const whole_digits = 13  // No Coarse has more before the point.
+const coarse_places = 6
+const piece_digits = 12
+const places = coarse_places + 2 * piece_digits
+
+// Where each part lies among the digits, once they're padded with zeros to that layout.
+const fine_start = whole_digits + coarse_places
+const finest_start = fine_start + piece_digits
+const all_digits = whole_digits + places
+
+// The claims have their own count of places, from README.md, so that they'd catch a wrong layout.
+const promised_places = 30
 
 // What `Modulus.read` accepts, for a message about what it doesn't.
 pub const modulus_rule = "a number below 9e12, with at most {places} decimal places"
 
-// The digits down to the 6th decimal place. Its range is the range of a modulus.
+// It has `coarse_places`, which a Decimal needs written out. Its range is the range of a modulus.
 pub type Coarse = Decimal(6)
 
-// Twelve more places. Any longer, and one times a Factor wouldn't fit in an i128.
+// The fine or the finest digits. Any longer, and one times a Factor wouldn't fit in an i128.
 type Piece = Int where -piece_base < it < piece_base
-const piece_base = 1_000_000_000_000
+const piece_base = 1_000_000_000_000  // This has a zero for each of `piece_digits`.
 
 // In pascals. A rheometer can report zero or less once a sample has yielded.
 pub data Modulus { coarse: Coarse, fine: Piece = 0, finest: Piece = 0 }
@@ -24,7 +38,8 @@ spec fn joined(coarse: Int, fine: Int, finest: Int) -> Int {
 }
 
 pub fn Modulus.read(text: Str) -> Modulus? {
-  // What could be read when the limit was 6 places still has the same value.
+  // A number that fits in a Coarse takes the quick way below, which the next claim leaves out. It's
+  // never refused, and has exactly that Coarse's value.
   claim if Coarse.read(text) is some(coarse) {
     result is some(read) and read.units() == coarse.units * piece_base * piece_base
   }
@@ -52,14 +67,12 @@ fn from_digits(is_negative: Bool, digits: [u8], scale: Int) -> Modulus? {
   claim is_reading(result, is_negative, digits, scale)
 
   if scale < -places { return none }
-
-  // No Coarse has more than 13 digits before the point.
-  if scale > 13 - digits.size {
+  if scale > whole_digits - digits.size {
     proof is_too_large(digits, scale)
     return none
   }
 
-  before = List.filled(13 - digits.size - scale, u8('0'))
+  before = List.filled(whole_digits - digits.size - scale, u8('0'))
   after = List.filled(scale + places, u8('0'))
   proof zeros_are_nothing(before)
   proof zeros_are_nothing(after)
@@ -68,16 +81,16 @@ fn from_digits(is_negative: Bool, digits: [u8], scale: Int) -> Modulus? {
   from_all_digits(is_negative, before + digits + after)
 }
 
-// There are 13 digits before the point, and 30 after it.
+// The digits fill the whole layout, and have no point among them.
 fn from_all_digits(is_negative: Bool, digits: [u8]) -> Modulus? {
-  proved require digits.size == 43 and are_digits(digits)
+  proved require digits.size == all_digits and are_digits(digits)
   claim is_kept(result, is_negative, value_of_digits(digits, 10))
 
   proof digits_split(digits)
   sign = if is_negative { -1 } else { 1 }
-  coarse = try Int.of(i128(try digits[..19].parse_digits_u64(10)) * sign)
-  fine = try digits[19..31].parse_digits(10)
-  finest = try digits[31..].parse_digits(10)
+  coarse = try Int.of(i128(try digits[..fine_start].parse_digits_u64(10)) * sign)
+  fine = try digits[fine_start..finest_start].parse_digits(10)
+  finest = try digits[finest_start..].parse_digits(10)
 
   is_at_limit = coarse == Int.min_value() or coarse == Int.max_value()
   if is_at_limit and (fine, finest) != (0, 0) { return none }
@@ -121,9 +134,9 @@ spec fn are_digits(digits: [u8]) -> Bool {
 }
 
 spec fn is_reading(found: Modulus?, is_negative: Bool, digits: [u8], scale: Int) -> Bool {
-  if scale < -30 { return found is none }
+  if scale < -promised_places { return found is none }
 
-  is_kept(found, is_negative, value_of_digits(digits, 10) * Int(10).power(scale + 30))
+  is_kept(found, is_negative, value_of_digits(digits, 10) * Int(10).power(scale + promised_places))
 }
 
 // A number that's in range is kept exactly, and any other is refused.
@@ -153,30 +166,32 @@ proof fn digits_fit(digits: [u8]) {
 }
 
 proof fn digits_split(digits: [u8]) {
-  require digits.size == 43
+  require digits.size == all_digits
   claim value_of_digits(digits, 10) == joined(
-    value_of_digits(digits[..19], 10),
-    value_of_digits(digits[19..31], 10),
-    value_of_digits(digits[31..], 10),
+    value_of_digits(digits[..fine_start], 10),
+    value_of_digits(digits[fine_start..finest_start], 10),
+    value_of_digits(digits[finest_start..], 10),
   )
   claim if are_digits(digits) {
-    value_of_digits(digits[19..31], 10) < piece_base
-      and value_of_digits(digits[31..], 10) < piece_base
+    value_of_digits(digits[fine_start..finest_start], 10) < piece_base
+      and value_of_digits(digits[finest_start..], 10) < piece_base
   }
 
-  digits_join(digits[..19], digits[19..31])
-  digits_join(digits[..31], digits[31..])
-  digits_fit(digits[19..31])
-  digits_fit(digits[31..])  // Each piece has 12 digits.
+  digits_join(digits[..fine_start], digits[fine_start..finest_start])
+  digits_join(digits[..finest_start], digits[finest_start..])
+  digits_fit(digits[fine_start..finest_start])
+  digits_fit(digits[finest_start..])  // So each is a Piece.
 }
 
 proof fn is_too_large(digits: [u8], scale: Int) {
-  require are_significant(digits, scale), scale >= -30, digits.size + scale > 13
-  claim value_of_digits(digits, 10) * Int(10).power(scale + 30) > joined(1 << 63, 0, 0)
+  require are_significant(digits, scale),
+    scale >= -promised_places,
+    digits.size + scale > whole_digits
+  claim value_of_digits(digits, 10) * Int(10).power(scale + promised_places) > joined(1 << 63, 0, 0)
 
   digits_join(digits[..1], digits[1..])
   prove value_of_digits(digits[..1], 10) >= 1
-  power_of_sum(10, digits.size - 1, scale + 30)
-  power_grows_with_exponent(10, 43, digits.size + scale + 29)
-  prove Int(10).power(43) > joined(1 << 63, 0, 0)
+  power_of_sum(10, digits.size - 1, scale + promised_places)
+  power_grows_with_exponent(10, all_digits, digits.size - 1 + scale + promised_places)
+  prove Int(10).power(all_digits) > joined(1 << 63, 0, 0)
 }
