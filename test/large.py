@@ -1,12 +1,11 @@
 #!/usr/bin/env python3
 """Runs each command of $PROGRAM on a large lab's data, and compares it with a plain model."""
-import json
-import os
 import random
-import subprocess
 from decimal import Decimal
 from fractions import Fraction
 from itertools import takewhile
+
+from support import draft_line, protocol, read_protocol, run_piped, write_protocol
 
 MATERIALS, POINTS, STEPS, TOLERANCE = 500, 200, 20_000, "2.5"
 random.seed(1)
@@ -28,22 +27,17 @@ with open("sweeps.csv", "w") as sweeps:
     sweeps.writelines(["material,strain_ppm,storage_modulus_pa\n"] + rows)
 
 
+def settings(name, strain):
+    return {"material": name, "strain_ppm": strain, "start_hz": 100, "end_hz": 1}
+
+
 def sweep(name, strain):
-    return {"kind": "frequency", "material": name, "strain_ppm": strain, "start_hz": 100, "end_hz": 1}
-
-
-def numbered(steps):
-    return {"steps": [{"number": index + 1, "step": step} for index, step in enumerate(steps)]}
+    return {"kind": "frequency", **settings(name, strain)}
 
 
 names = list(regions)
 steps = [sweep(name, random.randint(*regions[name])) for name in random.choices(names, k=STEPS)]
-with open("p.json", "w") as protocol:
-    json.dump(numbered(steps), protocol)
-
-# The editor copies the next line of the input, which it shares with the program, to the step.
-with open("editor.sh", "w") as editor:
-    editor.write("""read -r typed; printf '%b' "$typed" > "$1"\n""")
+write_protocol(steps)
 
 commands = []
 for _ in range(200):
@@ -60,7 +54,7 @@ for _ in range(200):
         low, high = regions[name]
         strain = random.choice([low - 1, low, high, high + 1])
         commands.append(f"insert {number} frequency" if action == "insert" else f"edit {number}")
-        commands.append(rf"material = {name}\nstrain_ppm = {strain}\nstart_hz = 100\nend_hz = 1")
+        commands.append(draft_line(settings(name, strain)))
         if not low <= strain <= high:
             commands.append("n")
         elif action == "insert":
@@ -68,12 +62,8 @@ for _ in range(200):
         else:
             steps[number - 1] = sweep(name, strain)
 
-output = subprocess.run(
-    [os.environ["PROGRAM"], "p.json", "sweeps.csv", "--tolerance", TOLERANCE],
-    input="\n".join(commands + ["regions", "list", "save"]),
-    env={**os.environ, "VISUAL": "sh editor.sh"},
-    capture_output=True, text=True, check=True,
-).stdout.splitlines()
+result = run_piped(commands + ["regions", "list", "save"], TOLERANCE)
+assert result.returncode == 0, result.stderr[-2000:]
 
 expected = [f"{name}: {low} to {high} ppm" for name, (low, high) in regions.items()]
 expected += [
@@ -81,5 +71,5 @@ expected += [
     for index, step in enumerate(steps)
 ]
 expected.append(f"Saved {len(steps):,} steps.")
-assert output[-len(expected):] == expected
-assert json.load(open("p.json")) == {"tolerance_percent": float(TOLERANCE), **numbered(steps)}
+assert result.stdout.splitlines()[-len(expected):] == expected
+assert read_protocol() == {"tolerance_percent": float(TOLERANCE), **protocol(steps)}

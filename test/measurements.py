@@ -3,16 +3,13 @@
 import os
 import subprocess
 
+from support import write
+
 FIRST = "material,strain_ppm,storage_modulus_pa\ngel,100,1000\ngel,1000,990\ngel,10000,950\n"
 NARROWER = FIRST + "gel,2000,800\n"
 PROTOCOL = """{"steps": [{"number": 1, "step":
     {"kind": "frequency", "material": "gel", "strain_ppm": 5000, "start_hz": 100, "end_hz": 1}}]}"""
 OUTSIDE = "error: not saved: step 1: 5000 ppm is outside the linear region of gel, 100 to 1000 ppm\n"
-
-
-def write(path, text):
-    with open(path, "w") as file:
-        file.write(text)
 
 
 def start(sweeps, **options):

@@ -1,20 +1,15 @@
 #!/usr/bin/env python3
 """Compares $PROGRAM with a plain model of temperatures, in small sessions and on 200,000 steps."""
-import json
-import os
 import random
-import subprocess
 from decimal import Decimal
 from functools import cache
 
+from support import draft_line, protocol, read_protocol, run_piped, write_protocol
+
 random.seed(1)
+TOLERANCE = "5"
 QUESTION = "Edit the step again? If not, it's dropped. [y/n]"
 STOPPED = "oscillate: stopped there, and any unsaved changes were discarded"
-
-# The editor copies the next line of the input, which it shares with the program, to the step. The
-# extra space keeps an edit that changes nothing from counting as abandoned.
-with open("editor.sh", "w") as editor:
-    editor.write("""read -r typed; printf '%b' "$typed" | sed 's/=/= /' > "$1"\n""")
 
 
 def degrees(hundredths):
@@ -92,11 +87,8 @@ def without_number(rejection):
     return rejection.split(": ", 1)[1]
 
 
-def numbered(steps):
-    return [
-        {"number": number, "step": {"kind": step.kind, **step.settings}}
-        for number, step in enumerate(steps, 1)
-    ]
+def as_json(steps):
+    return [{"kind": step.kind, **step.settings} for step in steps]
 
 
 def random_change(steps, new_step):
@@ -118,22 +110,14 @@ def random_change(steps, new_step):
     else:
         step = changed[number - 1] = new_step(steps[number - 1].kind)
         command, done = f"edit {number}", "Changed"
-    draft = r"\n".join(f"{name} = {value}" for name, value in step.settings.items())
-    return f"{command}\n{draft}", changed, step, f"{done} step {number}: {step.summary}"
-
-
-def run(commands):
-    return subprocess.run(
-        [os.environ["PROGRAM"], "p.json", "sweeps.csv", "--tolerance", "5"],
-        input=commands, env={**os.environ, "VISUAL": "sh editor.sh"},
-        capture_output=True, text=True, timeout=60)
+    typed = f"{command}\n{draft_line(step.settings)}"
+    return typed, changed, step, f"{done} step {number}: {step.summary}"
 
 
 def check_session(reason, steps, new_step, changes):
     """Opens the steps, changes them, lists them and saves. Returns whether they were saved."""
-    opened = {"steps": numbered(steps)}
-    with open("p.json", "w") as file:
-        file.write(json.dumps(opened))
+    opened = as_json(steps)
+    write_protocol(opened)
 
     rejected = judge(steps, reason)
     commands, output = [], [f"Opened {len(steps):,} steps."]
@@ -159,12 +143,12 @@ def check_session(reason, steps, new_step, changes):
     else:
         output.append(f"Saved {len(steps):,} step{'s' * (len(steps) != 1)}.")
 
-    result = run("\n".join(commands + ["list", "save"]))
+    result = run_piped(commands + ["list", "save"], TOLERANCE)
     assert result.stderr.splitlines() == errors, (commands, result.stderr[-2000:], errors[-20:])
     assert result.stdout.splitlines() == output, (commands, result.stdout[-2000:], output[-20:])
     assert result.returncode == (1 if rejected else 0)
-    saved = opened if rejected else {"tolerance_percent": 5, "steps": numbered(steps)}
-    assert json.load(open("p.json")) == saved
+    saved = protocol(opened) if rejected else {"tolerance_percent": 5, **protocol(as_json(steps))}
+    assert read_protocol() == saved
     return not rejected
 
 
@@ -203,8 +187,7 @@ steps = [large_step(kind) for kind in kinds]
 assert check_session(reason, steps, large_step, changes=20)
 
 # One deletion can leave most of the protocol with no temperature.
-with open("p.json", "w") as file:
-    file.write(json.dumps({"steps": numbered(steps)}))
-warnings = run("delete 1\nquit!").stderr.splitlines()
+write_protocol(as_json(steps))
+warnings = run_piped(["delete 1", "quit!"], TOLERANCE).stderr.splitlines()
 assert warnings == [f"warning: {rejection}" for rejection in judge(steps[1:], reason).values()]
 assert len(warnings) == 149_999
