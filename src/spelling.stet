@@ -13,23 +13,23 @@ pub fn Names.new() -> Names { Names { groups: Map() } }
 
 // Adds a name that hasn't been added before, unless it has a look-alike.
 pub fn Names.add(edit self, text: Str, line: Int) -> LookAlike? {
-  name = Name { appearance: appearance(text), line }
-  edit group = @groups.get_or_insert(caseless(name.appearance), [])
-  for earlier in group {
-    if not has_other_i(earlier.appearance, name.appearance) {
-      return LookAlike { line: earlier.line, has_other_case: earlier.appearance != name.appearance }
-    }
-  }
-
-  group.push(name)
+  seen = appearance(text)
+  edit group = @groups.get_or_insert(caseless(seen), [])
+  if look_alike_in(group, seen) is some(earlier) { return earlier }
+  group.push(Name { appearance: seen, line })
   none
 }
 
-// Whether `Names` would take one of these for the other.
-pub fn are_alike(name: Str, other: Str) -> Bool {
-  var names = Names()
-  _ = names.add(name, line: 1)
-  names.add(other, line: 2) is not none
+// Returns what `add` would, without adding the name.
+pub fn Names.look_alike(self, text: Str) -> LookAlike? {
+  seen = appearance(text)
+  look_alike_in(try @groups.get(caseless(seen)), seen)
+}
+
+// The names of one group are all alike, unless they differ in a kind of i.
+fn look_alike_in(group: [Name], seen: Str) -> LookAlike? {
+  earlier = try group.first_where(name => not has_other_i(name.appearance, seen))
+  LookAlike { line: earlier.line, has_other_case: earlier.appearance != seen }
 }
 
 // Two names with one appearance differ only by invisible characters, or in how a letter or a space

@@ -81,9 +81,12 @@ pub fn read_sweeps(text: Str) -> SweepsByMaterial {
 fn check_header(text: Str) {
   var rows = csv.named_reader(text, ',')
   check_one_line(rows.names, rows.line)
+
+  // If a look-alike were ignored, the sweeps at all its temperatures would be merged.
+  var reserved = Names()
+  _ = reserved.add("temperature_c", rows.line)
   for column in columns(rows.names) {
-    // If a look-alike were ignored, the sweeps at all its temperatures would be merged.
-    if column != "temperature_c" and spelling.are_alike(column, "temperature_c") {
+    if column != "temperature_c" and reserved.look_alike(column) is not none {
       fail Unusable.look_alike_column(column)
     }
   }
