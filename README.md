@@ -154,7 +154,8 @@ be accepted, and give a region that's too wide.
 
 ### Regions
 - Once a modulus has been split into its sign, its digits and a power of ten, it's kept exactly, and is
-  refused only if it has more than 30 decimal places or is too large.
+  refused only if it has more than 30 decimal places or is too large. One that Stet's own `Decimal`
+  reads to 6 places isn't split, and is kept with just the value that it was read as.
 - An amplitude sweep's points are all the rows with exactly its material's name and its temperature,
   and no others. A material with no rows has no region.
 - Measurements are accepted only if every sweep has two points or more, and no cell of a row or of the
