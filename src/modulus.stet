@@ -74,7 +74,7 @@ fn from_digits(is_negative: Bool, digits: [u8], scale: Int) -> Modulus? {
 
   before = List.filled(whole_digits - digits.size - scale, u8('0'))
   after = List.filled(scale + places, u8('0'))
-  proof zeros_are_nothing(before)
+  proof zeros_are_nothing(before)  // Neither padding has a value of its own.
   proof zeros_are_nothing(after)
   proof digits_join(before, digits)  // The zeros before add nothing, and those after scale it.
   proof digits_join(before + digits, after)
@@ -177,10 +177,10 @@ proof fn digits_split(digits: [u8]) {
       and value_of_digits(digits[finest_start..], 10) < piece_base
   }
 
-  digits_join(digits[..fine_start], digits[fine_start..finest_start])
+  digits_join(digits[..fine_start], digits[fine_start..finest_start])  // Join at each cut.
   digits_join(digits[..finest_start], digits[finest_start..])
-  digits_fit(digits[fine_start..finest_start])
-  digits_fit(digits[finest_start..])  // So each is a Piece.
+  digits_fit(digits[fine_start..finest_start])  // The fine digits make a Piece,
+  digits_fit(digits[finest_start..])            // and so do the finest.
 }
 
 proof fn is_too_large(digits: [u8], scale: Int) {
